@@ -1,0 +1,138 @@
+// Which way a camera faces, and how each style of orbit turns it. Angles are in degrees, so that
+// quarter turns are exact.
+
+import vectors { Vec3, vec3 }
+import extra/space { Mat3, Quat }
+
+// The axis of the world that points at the sky.
+pub type Up = y | z
+
+// A turntable keeps the horizon level. The free style rolls the model like a ball.
+pub type Style = turntable | free
+
+// How far the camera has gone around the up axis, counterclockwise from the front.
+pub type Yaw = F64 where -360.0 <= it <= 360.0
+
+// How far the camera is above the horizon. A pitch beyond a pole would turn the picture over.
+pub type Pitch = F64 where -90.0 <= it <= 90.0
+
+// An amount to turn by. Beyond this range, an F64 can't tell one degree from the next.
+pub type Angle = F64 where -1e15 <= it <= 1e15
+
+// A turntable keeps its angles, and not a rotation, so that it has a heading even at a pole.
+pub type Orientation = turntable(Yaw, Pitch) | free(Quat<F64>)
+
+// The standard views, named for the side of the model that they show.
+pub table Side | yaw: Yaw | pitch: Pitch {
+  front        | 0.0      | 0.0
+  back         | 180.0    | 0.0
+  left         | -90.0    | 0.0
+  right        | 90.0     | 0.0
+  top          | 0.0      | 90.0
+  bottom       | 0.0      | -90.0
+  isometric    | 45.0     | 35.264389682754654
+}
+
+// Converts a direction from coordinates in which y is up.
+fn Up.to_world(self, v: Vec3<F64>) -> Vec3<F64> {
+  match self {
+    :y => v
+    :z => vec3(v.x, -v.z, v.y)
+  }
+}
+
+fn Up.from_world(self, v: Vec3<F64>) -> Vec3<F64> {
+  match self {
+    :y => v
+    :z => vec3(v.x, v.z, -v.y)
+  }
+}
+
+pub fn Orientation.of_side(side: Side, style: Style, up: Up) -> Orientation {
+  claim result.style() == style
+
+  Orientation.turntable(side.yaw, side.pitch).in_style(style, up)
+}
+
+pub fn Orientation.style(self) -> Style {
+  match self {
+    :turntable(_, _) => :turntable
+    :free(_) => :free
+  }
+}
+
+// Returns the camera's axes in the world: x is to its right, y is its up and z is behind it.
+pub fn Orientation.axes(self, up: Up) -> Mat3<F64> {
+  match self {
+    :turntable(yaw, pitch) => {
+      around = space.direction_from_degrees(yaw)
+      above = space.direction_from_degrees(pitch)
+      Mat3 {
+        x: up.to_world(vec3(around.x, 0.0, -around.y)),
+        y: up.to_world(vec3(-around.y * above.y, above.x, -around.x * above.y)),
+        z: up.to_world(vec3(around.y * above.x, above.y, around.x * above.x)),
+      }
+    }
+    :free(rotation) => Mat3.from_quat(rotation)
+  }
+}
+
+pub fn Orientation.rotation(self, up: Up) -> Quat<F64> {
+  if self is :free(rotation) { return rotation }
+  Quat.from_mat3(@axes(up)) else panic("a turntable's axes are a rotation")
+}
+
+// Returns the orientation in which the model's near side has turned `right` and `down` the screen.
+pub fn Orientation.turned(self, right: Angle, down: Angle) -> Orientation {
+  claim result.style() == @style()
+
+  // A turntable tilts as far as it's asked to, and stops at a pole.
+  claim if self is :turntable(_, before) and result is :turntable(_, after) {
+    after == max(-90.0, min(before + down, 90.0))
+  }
+
+  // It doesn't get over the pole by spinning to the far side, either.
+  claim if right == 0.0 and self is :turntable(before, _) and result is :turntable(after, _) {
+    after == before
+  }
+
+  match self {
+    :turntable(yaw, pitch) => :turntable(wrapped(yaw - right), (pitch + down).clamp(-90.0, 90.0))
+    :free(rotation) => :free(spun(rotation, vec3(-down, -right, 0.0)))
+  }
+}
+
+// Returns the orientation that looks the same way in another style. A turntable loses any roll.
+pub fn Orientation.in_style(self, style: Style, up: Up) -> Orientation {
+  claim result.style() == style
+  claim if @style() == style { identical(result, self) }
+
+  if @style() == style { return self }
+  match style {
+    :turntable => leveled(@axes(up), up)
+    :free => :free(@rotation(up))
+  }
+}
+
+fn leveled(axes: Mat3<F64>, up: Up) -> Orientation {
+  back = up.from_world(axes.z)
+  right = up.from_world(axes.x)
+  across = back.x.hypot(back.z)
+
+  // At a pole the line of sight has no heading but rounding noise, so the right axis gives it.
+  yaw = if across > 1e-9 { back.x.atan2(back.z) } else { (-right.z).atan2(right.x) }
+  pitch = Pitch.of(back.y.atan2(across).to_degrees()) else panic("`across` isn't negative")
+  :turntable(wrapped(yaw.to_degrees()), pitch)
+}
+
+fn wrapped(degrees: F64) -> Yaw {
+  Yaw.of(degrees) else {
+    Yaw.of(degrees.floor_mod(360.0)) else panic("the angle is finite")
+  }
+}
+
+// Turns a camera about an axis in its own coordinates, whose length is the angle.
+fn spun(rotation: Quat<F64>, degrees: Vec3<F64>) -> Quat<F64> {
+  turn = Quat.from_rotation_vector(degrees.map(F64.to_radians))
+  rotation.times(turn).normalize() else panic("a product of rotations is a rotation")
+}

@@ -1,0 +1,75 @@
+import ./helpers { is_near }
+
+fn sky(up: Up) -> Vec3<F64> {
+  if up is :y { vec3(0.0, 1.0, 0.0) } else { vec3(0.0, 0.0, 1.0) }
+}
+
+fn is_same(a: Mat3<F64>, b: Mat3<F64>) -> Bool {
+  is_near(a.x, b.x) and is_near(a.y, b.y) and is_near(a.z, b.z)
+}
+
+fn right_and_back(side: Side, up: Up) -> [F64; 6] {
+  axes = Orientation.of_side(side, :turntable, up).axes(up)
+  [axes.x.x, axes.x.y, axes.x.z, axes.z.x, axes.z.y, axes.z.z]
+}
+
+test "each side is seen exactly square on" {
+  expect right_and_back(:front, :y) == [1.0, 0.0, 0.0, 0.0, 0.0, 1.0]
+  expect right_and_back(:back, :y) == [-1.0, 0.0, 0.0, 0.0, 0.0, -1.0]
+  expect right_and_back(:left, :y) == [0.0, 0.0, 1.0, -1.0, 0.0, 0.0]
+  expect right_and_back(:right, :y) == [0.0, 0.0, -1.0, 1.0, 0.0, 0.0]
+  expect right_and_back(:top, :y) == [1.0, 0.0, 0.0, 0.0, 1.0, 0.0]
+  expect right_and_back(:bottom, :y) == [1.0, 0.0, 0.0, 0.0, -1.0, 0.0]
+  expect right_and_back(:front, :z) == [1.0, 0.0, 0.0, 0.0, -1.0, 0.0]
+  expect right_and_back(:back, :z) == [-1.0, 0.0, 0.0, 0.0, 1.0, 0.0]
+  expect right_and_back(:left, :z) == [0.0, -1.0, 0.0, -1.0, 0.0, 0.0]
+  expect right_and_back(:right, :z) == [0.0, 1.0, 0.0, 1.0, 0.0, 0.0]
+  expect right_and_back(:top, :z) == [1.0, 0.0, 0.0, 0.0, 0.0, 1.0]
+  expect right_and_back(:bottom, :z) == [1.0, 0.0, 0.0, 0.0, 0.0, -1.0]
+}
+
+test "the isometric view looks along a cube's diagonal" {
+  back = Orientation.of_side(:isometric, each(Style.all), :y).axes(:y).z
+  expect is_near(back, vec3(1.0, 1.0, 1.0) / 3.0.sqrt(), 1e-15)
+}
+
+test "a turntable stays level and upright" (up: Up, turns: List<(Angle, Angle)>) {
+  var orientation = Orientation.of_side(:isometric, :turntable, up)
+  for (right, down) in turns {
+    orientation = orientation.turned(right, down)
+    axes = orientation.axes(up)
+    expect axes.x.dot(sky(up)) == 0.0 and axes.y.dot(sky(up)) >= 0.0
+    expect is_near(axes.x.cross(axes.y), axes.z)
+  }
+}
+
+test "a turntable stops at a pole, spins there, and comes straight back" {
+  at_pole = Orientation.turntable(30.0, 80.0).turned(0.0, 500.0)
+  expect at_pole == :turntable(30.0, 90.0)
+  expect at_pole.turned(20.0, 0.0) == :turntable(10.0, 90.0)
+  expect at_pole.turned(0.0, -1.0) == :turntable(30.0, 89.0)
+}
+
+test "the free style rolls over a pole" {
+  axes = Orientation.of_side(:front, :free, :y).turned(0.0, 180.0).axes(:y)
+  expect is_near(axes.y, vec3(0.0, -1.0, 0.0)) and is_near(axes.z, vec3(0.0, 0.0, -1.0))
+}
+
+test "turning the model right and down takes the camera left and up" {
+  front = Orientation.of_side(:front, each(Style.all), :y)
+  expect is_near(front.turned(90.0, 0.0).axes(:y).z, vec3(-1.0, 0.0, 0.0))
+  expect is_near(front.turned(0.0, 90.0).axes(:y).z, vec3(0.0, 1.0, 0.0))
+}
+
+test "a level camera is the same in both styles" (up: Up, yaw: Yaw, pitch: Pitch) {
+  level = Orientation.turntable(yaw, each(pitch, 90.0, -90.0))
+  free = level.in_style(:free, up)
+  expect is_same(free.axes(up), level.axes(up))
+  expect is_near(free.in_style(:turntable, up).axes(up).x, level.axes(up).x, 1e-6)
+}
+
+test "leveling a rolled camera keeps its line of sight" (up: Up, turns: List<(Angle, Angle)>) {
+  var free = Orientation.of_side(:top, :free, up)
+  for (right, down) in turns { free = free.turned(right, down) }
+  expect is_near(free.in_style(:turntable, up).axes(up).z, free.axes(up).z, 1e-8)
+}
