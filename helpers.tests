@@ -1,5 +1,52 @@
-import vectors { Vec3 }
+// What the tests share. They judge a camera by its matrices, as a renderer would.
+
+import vectors { Vec2, Vec3, vec2, vec3 }
+import extra/space { Bounds }
+
+import ./camera { Camera }
+
+pub const screen: Vec2<F64> = vec2(800.0, 600.0)
+pub const model: Bounds<F64> = Bounds { low: vec3(-2.0, -1.0, -3.0), high: vec3(4.0, 2.0, 1.0) }
 
 pub fn is_near(a: Vec3<F64>, b: Vec3<F64>, tolerance: F64 = 1e-9) -> Bool {
   (a - b).length() <= tolerance
+}
+
+pub fn corners_of(box: Bounds<F64>) -> List<Vec3<F64>> {
+  var corners = List<Vec3<F64>>()
+  for x in [box.low.x, box.high.x] {
+    for y in [box.low.y, box.high.y] {
+      for z in [box.low.z, box.high.z] { corners.push(vec3(x, y, z)) }
+    }
+  }
+
+  corners
+}
+
+// Returns the pixel where a renderer draws `point`, and as z, what it puts in the depth buffer.
+pub fn drawn_at(camera: Camera, point: Vec3<F64>) -> Vec3<F64> {
+  in_camera = camera.view_matrix().transform_point(point)
+  device = camera.projection_matrix().project(in_camera) else return vec3(0.0, 0.0, 0.0) / 0.0
+  size = camera.viewport
+  vec3((device.x + 1.0) / 2.0 * size.x, (1.0 - device.y) / 2.0 * size.y, device.z)
+}
+
+pub fn shows(camera: Camera, box: Bounds<F64>) -> Bool {
+  corners_of(box).all(corner => {
+    at = drawn_at(camera, corner)
+    0.0 < at.x < camera.viewport.x and 0.0 < at.y < camera.viewport.y and 0.0 < at.z < 1.0
+  })
+}
+
+// Generated tests draw numbers of every size that a box may have, with 0 among them.
+pub type Exponent = Int where -20 <= it <= 15
+pub data Number { digits: i8, exponent: Exponent }
+pub data AnyBox { corner: [Number; 3], size: [Number; 3] }
+
+pub fn Number.value(self) -> F64 { F64(@digits) * 10.0.powi(@exponent) }
+
+pub fn AnyBox.bounds(self) -> Bounds<F64> {
+  corner = vec3(@corner[0].value(), @corner[1].value(), @corner[2].value())
+  size = vec3(@size[0].value(), @size[1].value(), @size[2].value())
+  Bounds.from_points([corner, corner + size])
 }

@@ -4,12 +4,25 @@ pub module
 
 must only panic explicitly
 
+import ./camera
+import ./inputs
 import ./orientation
 
-pub type Pitch = orientation.Pitch
-
-pub type Yaw = orientation.Yaw
-
+pub type Camera = camera.Camera
+pub type Settings = camera.Settings
+pub type Clip = camera.Clip
+pub type DepthRange = camera.DepthRange
 pub type Side = orientation.Side
 pub type Style = orientation.Style
 pub type Up = orientation.Up
+
+pub type Problem = inputs.Problem
+
+// The ranges of the fields above.
+pub type Clearance = camera.Clearance
+pub type FieldOfView = camera.FieldOfView
+pub type Fill = camera.Fill
+pub type Extent = inputs.Extent
+pub type Viewport = inputs.Viewport
+pub type Pitch = orientation.Pitch
+pub type Yaw = orientation.Yaw

@@ -1,0 +1,102 @@
+// A camera's state. Its parts work out the picture that it sees, and change it. A method that
+// changes a camera checks everything first, so one that fails leaves it as it was.
+
+part framing, picture
+
+import arrays
+import vectors { Vec2, Vec3, vec3 }
+import extra/space { Bounds, Mat3, Mat4, Pose }
+
+import ./inputs { Extent, Point, Problem, Viewport, checked_box, checked_point, checked_viewport }
+import ./orientation { Orientation, Style, Up }
+
+// The angle from the bottom of a perspective picture to its top, in degrees.
+pub type FieldOfView = F64 where 1.0 <= it <= 170.0
+
+pub type Clearance = F64 where 1e-9 <= it <= 1.0
+pub type Fill = F64 where 0.1 <= it <= 0.99
+
+// Lengths here are in diagonals of the scene, so the defaults suit a screw as well as a city.
+pub data Settings {
+  up: Up = :y,
+  field_of_view: FieldOfView = 45.0,
+
+  // How near the camera comes to a surface.
+  clearance: Clearance = 1e-4,
+
+  // How much of the way from the picture's center to its edge a framed box may reach.
+  fill: Fill = 0.9,
+}
+
+// All that decides the picture, apart from the viewport and the scene.
+pub type View {
+  position: Point,
+  orientation: Orientation,
+  up: Up,
+  pivot: Point,
+  field_of_view: FieldOfView,
+
+  // The box that was last framed. The clip planes take it in, even if it's outside the scene.
+  framed: Extent,
+}
+
+pub type Camera {
+  view: View,
+  pub readonly viewport: Viewport,
+  pub readonly scene: Extent,
+  settings: Settings,
+}
+
+// Makes a turntable camera that frames `scene` from the isometric side. `viewport` is a width and
+// a height in pixels, and `scene` is a box around all that will be drawn.
+pub fn Camera.new(
+  viewport: Vec2<F64>,
+  scene: Bounds<F64>,
+  settings: Settings = Settings {},
+) -> Camera fails Problem {
+  box = checked_box(scene)
+  view = View {
+    position: Vec3.zero(),
+    orientation: Orientation.of_side(:isometric, :turntable, settings.up),
+    up: settings.up,
+    pivot: Vec3.zero(),
+    field_of_view: settings.field_of_view,
+    framed: box,
+  }
+
+  var camera = Camera { view, viewport: checked_viewport(viewport), scene: box, settings }
+  camera.frame(box)
+  camera
+}
+
+// The picture's height shows what it did before, and a wider viewport shows more at the sides.
+pub fn Camera.resize(edit self, viewport: Vec2<F64>) fails Problem {
+  @viewport = checked_viewport(viewport)
+}
+
+// Says that what's drawn has changed. This moves the clip planes, and not the picture.
+pub fn Camera.set_scene(edit self, scene: Bounds<F64>) fails Problem { @scene = checked_box(scene) }
+
+pub fn Camera.pivot(self) -> Vec3<F64> { @view.pivot }
+
+pub fn Camera.style(self) -> Style { @view.orientation.style() }
+
+// Returns the diagonal of the scene. A scene that's a single point has no scale, so it's given 1.
+pub fn Camera.scene_size(self) -> F64 {
+  diagonal = @scene.size().length()
+  if diagonal < 1e-18 { 1.0 } else { diagonal }
+}
+
+// Returns how near the camera comes to a surface, in the world's units.
+pub fn Camera.clearance(self) -> F64 { @clearance_with(@view.framed) }
+
+fn Camera.clearance_with(self, framed: Extent) -> F64 {
+  max(@settings.clearance * @scene_size(), safe_gap(magnitude(@scene.union(framed))))
+}
+
+// Returns a distance that rounding can't close, among coordinates as large as `magnitude`.
+fn safe_gap(magnitude: F64) -> F64 { magnitude * 1e-9 }
+
+fn magnitude(box: Bounds<F64>) -> F64 {
+  max(box.low.max_abs_component(), box.high.max_abs_component())
+}

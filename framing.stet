@@ -1,0 +1,43 @@
+// Fits a box in the picture.
+
+part of camera
+
+// Moves the camera, without turning it, to where it just sees all of `box`. The box's center
+// becomes the pivot, in the middle of the picture.
+pub fn Camera.frame(edit self, box: Bounds<F64>) fails Problem {
+  claim if fails { identical(self, old self) }
+  claim identical(@view.orientation, old @view.orientation)
+
+  framed = checked_box(box)
+  axes = @axes()
+  slopes = @slopes() * @settings.fill
+  clearance = @clearance_with(framed)
+
+  // The padding covers the rounding of the camera's position, when that's far from the origin.
+  half_size = framed.expand(magnitude(framed) * 1e-12).size() / 2.0
+
+  var distance = clearance
+  for offset in corners(half_size) {
+    corner = axes.transpose().apply(offset)
+    least_depth = max(corner.x.abs() / slopes.x, corner.y.abs() / slopes.y)
+    distance = max(distance, corner.z + max(least_depth, clearance))
+  }
+
+  pivot = checked_point(framed.center())
+  position = checked_point(pivot + axes.z * distance)
+  @view = View { ..@view, position, pivot, framed }
+}
+
+fn corners(half_size: Vec3<F64>) -> [Vec3<F64>; 8] {
+  Vec3 { x, y, z } = half_size
+  [
+    vec3(-x, -y, -z),
+    vec3(x, -y, -z),
+    vec3(-x, y, -z),
+    vec3(x, y, -z),
+    vec3(-x, -y, z),
+    vec3(x, -y, z),
+    vec3(-x, y, z),
+    vec3(x, y, z),
+  ]
+}

@@ -1,0 +1,41 @@
+// The numbers that a camera accepts, and why it refuses others. The limits come from floating
+// point: within them, nothing that the camera works out can overflow.
+
+import vectors { Vec2, Vec3 }
+import extra/space { Bounds }
+
+pub type Problem = bad_viewport | bad_box | out_of_range
+
+pub Problem is Shown {
+  fn text(self) -> Text {
+    match self {
+      :bad_viewport => "a viewport's sides must be from 1 to 1e6 pixels"
+      :bad_box => "a box can't be empty, and must be within 1e18 of the origin"
+      :out_of_range => "the camera and its pivot must stay within 1e30 of the origin"
+    }
+  }
+}
+
+pub type Viewport = Vec2<F64> where 1.0 <= it.x <= 1e6 and 1.0 <= it.y <= 1e6
+
+// A place for the camera or its pivot. The range has room to frame any Extent in any Viewport.
+pub type Point = Vec3<F64> where is_within(it, 1e30)
+
+pub type Extent = Bounds<F64> where is_extent(it)
+
+fn is_extent(box: Bounds<F64>) -> Bool {
+  is_within(box.low, 1e18) and is_within(box.high, 1e18) and not box.is_empty()
+}
+
+// This is false if a component is NaN.
+fn is_within(v: Vec3<F64>, limit: F64) -> Bool {
+  v.x.abs() <= limit and v.y.abs() <= limit and v.z.abs() <= limit
+}
+
+pub fn checked_viewport(size: Vec2<F64>) -> Viewport {
+  Viewport.of(size) else fail Problem.bad_viewport
+}
+
+pub fn checked_point(point: Vec3<F64>) -> Point { Point.of(point) else fail Problem.out_of_range }
+
+pub fn checked_box(box: Bounds<F64>) -> Extent { Extent.of(box) else fail Problem.bad_box }

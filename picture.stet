@@ -1,0 +1,60 @@
+// What a camera sees: its pose, its clip planes and its matrices.
+
+part of camera
+
+// The depths between which things are drawn.
+pub data Clip { near: F64, far: F64 }
+
+// What a projection matrix makes of the near and far planes. OpenGL and WebGL want the second.
+pub type DepthRange = zero_to_one | minus_one_to_one
+
+// Returns the camera's axes in the world: x is to its right, y is its up and z is behind it.
+pub fn Camera.axes(self) -> Mat3<F64> { @view.orientation.axes(@view.up) }
+
+pub fn Camera.eye(self) -> Vec3<F64> { @view.position }
+
+// Returns the transform from the camera's coordinates to the world's.
+pub fn Camera.pose(self) -> Pose<F64> {
+  Pose { turn: @view.orientation.rotation(@view.up), at: @eye() }
+}
+
+// Returns the matrix from the world's coordinates to the camera's.
+pub fn Camera.view_matrix(self) -> Mat4<F64> {
+  linear = @axes().transpose()
+  space.Affine { linear, at: -linear.apply(@eye()) }.to_mat4()
+}
+
+// Returns the matrix from the camera's coordinates to clip space.
+pub fn Camera.projection_matrix(self, range: DepthRange = :zero_to_one) -> Mat4<F64> {
+  clip = @clip()
+  aspect = @viewport.x / @viewport.y
+  matrix = Mat4.perspective(@view.field_of_view.to_radians(), aspect, clip.near, clip.far)
+  match range {
+    :zero_to_one => matrix
+    :minus_one_to_one => Mat4 {
+      columns: arrays.map(matrix.columns, c => [c[0], c[1], 2.0 * c[2] - c[3], c[3]]),
+    }
+  }
+}
+
+// Returns planes that hug the scene, so that a depth buffer's precision is spent on it.
+pub fn Camera.clip(self) -> Clip {
+  depths = @depths_of_scene(@eye())
+  near = max(depths.near * 0.9, @clearance() / 2.0)
+  Clip { near, far: max(depths.far * 1.1, near * 2.0) }
+}
+
+// Returns how far in front of `origin` the scene begins and ends, with the framed box.
+fn Camera.depths_of_scene(self, origin: Vec3<F64>) -> Clip {
+  box = @scene.union(@view.framed)
+  back = @axes().z
+  middle = (origin - box.center()).dot(back)
+  reach = box.size().dot(back.abs()) / 2.0
+  Clip { near: middle - reach, far: middle + reach }
+}
+
+// Returns half of the picture's width and height at a depth of 1.
+fn Camera.slopes(self) -> Vec2<F64> {
+  vertical = (@view.field_of_view.to_radians() / 2.0).tan()
+  Vec2 { x: vertical * @viewport.x / @viewport.y, y: vertical }
+}

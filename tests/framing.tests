@@ -1,0 +1,57 @@
+import vectors { vec2, vec3 }
+import extra/space { Bounds }
+
+import ../camera { Camera, Settings }
+import ../helpers { AnyBox, corners_of, drawn_at, is_near, model, screen, shows }
+import ../inputs { Viewport }
+
+test "a framed box shows all eight corners" (
+  scene: AnyBox,
+  box: AnyBox,
+  viewport: Viewport,
+  settings: Settings,
+) {
+  var camera = Camera.new(viewport, scene.bounds(), settings)
+  expect shows(camera, scene.bounds())
+  camera.frame(box.bounds())
+  expect shows(camera, box.bounds())
+}
+
+test "the most extreme boxes fit the most extreme viewports" {
+  far = vec3(1e18, 1e18, 1e18)
+  box = each(
+    Bounds { low: -far, high: far },
+    Bounds { low: far, high: far },
+    Bounds { low: vec3(0.0, 0.0, 0.0), high: vec3(0.0, 0.0, 0.0) },
+    Bounds { low: vec3(0.0, 0.0, 0.0), high: vec3(1e-300, 0.0, 0.0) },
+  )
+
+  settings = Settings { field_of_view: each(1.0, 170.0), clearance: 1e-9, fill: each(0.1, 0.99) }
+  expect shows(Camera.new(each(vec2(1.0, 1e6), vec2(1e6, 1.0)), box, settings), box)
+}
+
+test "a framed box is centered, and as large as the fill allows" {
+  camera = Camera.new(each(screen, vec2(300.0, 900.0)), model, Settings { fill: 0.8 })
+  middle = camera.viewport / 2.0
+  expect is_near(camera.pivot(), vec3(1.0, 0.5, -1.0))
+  expect (drawn_at(camera, camera.pivot()).xy() - middle).length() < 1e-9
+
+  reaches = corners_of(model).map(corner => (drawn_at(camera, corner).xy() - middle) / middle)
+  expect (reaches.map(reach => reach.max_abs_component()).max() else 0.0).is_near(0.8, 1e-9)
+}
+
+test "a box that's empty or not finite is refused" {
+  var camera = Camera.new(screen, model)
+  before = camera
+  box = each(
+    Bounds<F64>.empty(),
+    Bounds { low: model.high, high: model.low },
+    Bounds { low: model.low, high: vec3(9.0, F64.nan(), 9.0) },
+    Bounds { low: model.low, high: vec3(9.0, 9.0, 2e18) },
+  )
+
+  expect camera.frame(box) fails :bad_box
+  expect camera.set_scene(box) fails :bad_box
+  expect Camera.new(screen, box) fails :bad_box
+  expect camera == before
+}

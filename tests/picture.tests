@@ -1,0 +1,55 @@
+import vectors { vec2, vec3 }
+import extra/space { Mat4 }
+
+import ../camera { Camera, DepthRange, Settings }
+import ../helpers { corners_of, drawn_at, is_near, model, screen, shows }
+import ../orientation { Up }
+
+test "the pose and the view matrix are those of a camera that looks at the pivot" {
+  (up, sky) = if each(true, false) {
+    (Up.y, vec3(0.0, 1.0, 0.0))
+  } else {
+    (Up.z, vec3(0.0, 0.0, 1.0))
+  }
+
+  camera = Camera.new(screen, model, Settings { up })
+  expected = Mat4.look_at(camera.eye(), camera.pivot(), sky) else panic("it isn't at a pole")
+  for corner in corners_of(model) {
+    in_camera = camera.view_matrix().transform_point(corner)
+    expect is_near(in_camera, expected.transform_point(corner))
+    expect is_near(camera.pose().transform_point(in_camera), corner)
+  }
+}
+
+test "each depth range runs from the near plane to the far one" {
+  camera = Camera.new(screen, model)
+  (range, start) = each((DepthRange.zero_to_one, 0.0), (DepthRange.minus_one_to_one, -1.0))
+  for (depth, expected) in [(camera.clip().near, start), (camera.clip().far, 1.0)] {
+    device = camera.projection_matrix(range).project(vec3(0.0, 0.0, -depth))
+    expect device is some(at) and at.z.is_near(expected, 1e-12)
+  }
+}
+
+test "the clip planes follow the scene, and the picture stays" {
+  var camera = Camera.new(screen, model)
+  before = camera
+  expect camera.clip().far / camera.clip().near < 3.0
+
+  camera.set_scene(model.expand(100.0))
+  expect camera.clip().far > 170.0 and camera.clip().near == camera.clearance() / 2.0
+  expect drawn_at(camera, model.low).xy() == drawn_at(before, model.low).xy()
+  expect shows(camera, model)
+}
+
+test "a wider viewport shows more at the sides, at the same scale" {
+  var camera = Camera.new(screen, model)
+  before = drawn_at(camera, model.high)
+  camera.resize(vec2(1000.0, 600.0))
+  expect is_near(drawn_at(camera, model.high), before + vec3(100.0, 0.0, 0.0))
+}
+
+test "a viewport with no picture is refused" {
+  var camera = Camera.new(screen, model)
+  expect camera.resize(vec2(800.0, each(0.0, -1.0, F64.nan(), F64.infinity()))) fails :bad_viewport
+  expect camera.viewport == screen
+}
