@@ -1,13 +1,16 @@
 // A camera's state. Its parts work out the picture that it sees, and change it. A method that
 // changes a camera checks everything first, so one that fails leaves it as it was.
 
-part framing, picture
+part framing, picking, picture
 
 import arrays
 import vectors { Vec2, Vec3, vec3 }
 import extra/space { Bounds, Mat3, Mat4, Pose }
+import extra/space/shapes { Ray }
 
-import ./inputs { Extent, Point, Problem, Viewport, checked_box, checked_point, checked_viewport }
+import ./inputs {
+  Extent, Point, Problem, Viewport, checked_box, checked_pixel, checked_point, checked_viewport,
+}
 import ./orientation { Orientation, Style, Up }
 
 // The angle from the bottom of a perspective picture to its top, in degrees.

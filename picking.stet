@@ -1,0 +1,37 @@
+// Goes between pixels and the world. A pixel is measured right and down from the viewport's top
+// left corner. A depth is measured from the eye, along the line of sight.
+
+part of camera
+
+// Returns the ray of all that's drawn at `pixel`. Its direction is scaled so that the distance
+// along it is the depth, so `ray.at(depth)` is the point at that depth.
+pub fn Camera.ray(self, pixel: Vec2<F64>) -> Ray fails Problem {
+  sideways = @across_picture(checked_pixel(pixel) - @viewport / 2.0)
+  Ray.new(@eye(), sideways - @axes().z) else panic("a ray is finite, and points forward")
+}
+
+// Returns where `point` is drawn, which may be outside the viewport. Returns none if it isn't in
+// front of the eye.
+pub fn Camera.pixel_of(self, point: Vec3<F64>) -> Vec2<F64>? {
+  local = @axes().transpose().apply(point - @eye())
+  if not (local.z < 0.0) { return none }
+  @viewport / 2.0 + Vec2 { x: local.x, y: -local.y } / (@pixel_slope() * -local.z)
+}
+
+// Returns the point that this camera drew at `pixel`, given the depth buffer's value there. Returns
+// none for 1, which is a cleared buffer's value.
+pub fn Camera.unproject(self, pixel: Vec2<F64>, buffer_value: F64) -> Vec3<F64>? fails Problem {
+  if not (0.0 <= buffer_value <= 1.0) { fail :bad_depth }
+  ray = @ray(pixel)
+  if buffer_value == 1.0 { return none }
+  Clip { near, far } = @clip()
+  ray.at(near * far / (far * (1.0 - buffer_value) + near * buffer_value))
+}
+
+// Returns the size of a pixel at a depth of 1.
+fn Camera.pixel_slope(self) -> F64 { 2.0 * @slopes().y / @viewport.y }
+
+// Converts a step on the screen to a step in the world, at a depth of 1.
+fn Camera.across_picture(self, pixels: Vec2<F64>) -> Vec3<F64> {
+  @axes().apply(vec3(pixels.x, -pixels.y, 0.0)) * @pixel_slope()
+}

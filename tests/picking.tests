@@ -1,0 +1,34 @@
+import vectors { vec2 }
+
+import ../camera { Camera, Settings }
+import ../helpers { corners_of, drawn_at, is_near, model, screen }
+
+test "a ray's points are drawn at its pixel and depth" (x: i16, y: i16, settings: Settings) {
+  camera = Camera.new(screen, model, settings)
+  pixel = vec2(F64(x), F64(y)) / 4.0
+  depth = each(0.5, 7.0, 300.0)
+  point = camera.ray(pixel).at(depth)
+  expect (drawn_at(camera, point).xy() - pixel).length() < 1e-4
+  expect camera.pixel_of(point) is some(found) and (found - pixel).length() < 1e-4
+  expect camera.view_matrix().transform_point(point).z.is_near(-depth, 1e-9)
+}
+
+test "a point behind the eye has no pixel" {
+  camera = Camera.new(screen, model)
+  expect camera.pixel_of(camera.eye() + camera.axes().z) is none
+}
+
+test "the depth buffer leads back to the point that was drawn" {
+  camera = Camera.new(screen, model)
+  for corner in corners_of(model) {
+    at = drawn_at(camera, corner)
+    expect camera.unproject(at.xy(), at.z) is some(point) and is_near(point, corner)
+  }
+
+  expect camera.unproject(screen / 2.0, 1.0) is none
+  expect camera.unproject(screen / 2.0, each(-0.1, 1.1, F64.nan())) fails :bad_depth
+}
+
+test "a pixel that isn't finite has no ray" {
+  expect Camera.new(screen, model).ray(vec2(each(F64.nan(), 1e300), 0.0)) fails :bad_pixel
+}
