@@ -1,7 +1,7 @@
 // A camera's state. Its parts work out the picture that it sees, and change it. A method that
 // changes a camera checks everything first, so one that fails leaves it as it was.
 
-part framing, picking, picture
+part framing, moves, picking, picture
 
 import arrays
 import vectors { Vec2, Vec3, vec3 }
@@ -9,9 +9,10 @@ import extra/space { Bounds, Mat3, Mat4, Pose }
 import extra/space/shapes { Ray }
 
 import ./inputs {
-  Extent, Point, Problem, Viewport, checked_box, checked_pixel, checked_point, checked_viewport,
+  Extent, Point, Problem, Viewport, checked_angle, checked_box, checked_depth, checked_pixel,
+  checked_point, checked_viewport,
 }
-import ./orientation { Orientation, Style, Up }
+import ./orientation { Orientation, Side, Style, Up }
 
 // The angle from the bottom of a perspective picture to its top, in degrees.
 pub type FieldOfView = F64 where 1.0 <= it <= 170.0

@@ -4,7 +4,9 @@
 import vectors { Vec2, Vec3 }
 import extra/space { Bounds }
 
-pub type Problem = bad_viewport | bad_box | bad_pixel | bad_depth | out_of_range
+import ./orientation { Angle }
+
+pub type Problem = bad_viewport | bad_box | bad_pixel | bad_depth | bad_amount | out_of_range
 
 pub Problem is Shown {
   fn text(self) -> Text {
@@ -13,6 +15,7 @@ pub Problem is Shown {
       :bad_box => "a box can't be empty, and must be within 1e18 of the origin"
       :bad_pixel => "a pixel must be within 1e9 of the viewport's corner"
       :bad_depth => "a depth must be from 0 to 1e30, and a depth buffer's value from 0 to 1"
+      :bad_amount => "an angle must be within 1e15 degrees"
       :out_of_range => "the camera and its pivot must stay within 1e30 of the origin"
     }
   }
@@ -22,6 +25,8 @@ pub type Viewport = Vec2<F64> where 1.0 <= it.x <= 1e6 and 1.0 <= it.y <= 1e6
 
 // A place on the screen, or a step across it. A drag can go on outside the viewport.
 pub type Pixel = Vec2<F64> where it.x.abs() <= 1e9 and it.y.abs() <= 1e9
+
+pub type Depth = F64 where 0.0 <= it <= 1e30
 
 // A place for the camera or its pivot. The range has room to frame any Extent in any Viewport.
 pub type Point = Vec3<F64> where is_within(it, 1e30)
@@ -46,3 +51,7 @@ pub fn checked_point(point: Vec3<F64>) -> Point { Point.of(point) else fail Prob
 pub fn checked_box(box: Bounds<F64>) -> Extent { Extent.of(box) else fail Problem.bad_box }
 
 pub fn checked_pixel(pixel: Vec2<F64>) -> Pixel { Pixel.of(pixel) else fail Problem.bad_pixel }
+
+pub fn checked_depth(depth: F64) -> Depth { Depth.of(depth) else fail Problem.bad_depth }
+
+pub fn checked_angle(degrees: F64) -> Angle { Angle.of(degrees) else fail Problem.bad_amount }

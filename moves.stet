@@ -1,0 +1,88 @@
+// Chooses a pivot, orbits about it and pans.
+
+part of camera
+
+// Chooses the point that the camera orbits about. It may be anywhere, even off the screen.
+pub fn Camera.set_pivot(edit self, point: Vec3<F64>) fails Problem {
+  claim @has_picture_of(old self)
+  claim fails == (Point.of(point) is none)
+  claim if succeeds { identical(@pivot(), point) } else { identical(self, old self) }
+
+  @view.pivot = checked_point(point)
+}
+
+// Makes the surface under `pixel` the pivot. `depth` is none over empty space, and then the pivot
+// stays where it is, unless it's behind the camera.
+pub fn Camera.grab(edit self, pixel: Vec2<F64>, depth: F64?) fails Problem {
+  claim @has_picture_of(old self)
+  claim if fails { identical(self, old self) }
+
+  ray = @ray(pixel)
+  if depth is some(surface) {
+    @set_pivot(ray.at(checked_depth(surface)))
+  } else if @pivot_depth() is none {
+    @set_pivot(ray.at(@distance()))
+  }
+}
+
+// Whether a renderer is given the very same numbers by both cameras.
+spec fn Camera.has_picture_of(self, other: Camera) -> Bool {
+  identical(@view_matrix(), other.view_matrix())
+    and identical(@viewport, other.viewport)
+    and every range: DepthRange {
+      identical(@projection_matrix(range), other.projection_matrix(range))
+    }
+}
+
+// Returns the distance that movement is scaled to, which is the pivot's depth. For a pivot that's
+// behind the camera, it's how far away that is.
+pub fn Camera.distance(self) -> F64 {
+  @pivot_depth() else max((@view.position - @view.pivot).length(), @clearance())
+}
+
+// Returns none if the pivot is behind the camera, or too near to be drawn.
+fn Camera.pivot_depth(self) -> F64? {
+  depth = (@view.position - @view.pivot).dot(@axes().z)
+  if depth >= @clearance() / 2.0 { depth } else { none }
+}
+
+// Turns the model about the pivot, so that its near side goes `right` and `down` by so many
+// degrees. The pivot stays at the same place in the picture.
+pub fn Camera.orbit(edit self, right: F64, down: F64) fails Problem {
+  claim if fails { identical(self, old self) }
+  claim @style() == (old self).style()
+
+  @swing(@view.pivot, @view.orientation.turned(checked_angle(right), checked_angle(down)))
+}
+
+// Swings about the pivot to a standard view. To center the model too, frame it afterward.
+pub fn Camera.look_from(edit self, side: Side) fails Problem {
+  claim if fails { identical(self, old self) }
+  claim @style() == (old self).style()
+
+  @swing(@view.pivot, Orientation.of_side(side, @style(), @view.up))
+}
+
+// Changing to a turntable rolls the picture about the pivot until it's level and upright.
+pub fn Camera.set_style(edit self, style: Style) fails Problem {
+  claim if succeeds { @style() == style } else { identical(self, old self) }
+
+  if style != @style() {
+    @swing(@view.pivot, @view.orientation.in_style(style, @view.up))
+  }
+}
+
+// Turns the camera as if it were fixed to `center` by a rigid arm.
+fn Camera.swing(edit self, center: Vec3<F64>, orientation: Orientation) fails Problem {
+  arm = @axes().transpose().apply(@view.position - center)
+  position = checked_point(center + orientation.axes(@view.up).apply(arm))
+  @view = View { ..@view, position, orientation }
+}
+
+// Slides the picture, so that the pivot moves by exactly `pixels` on the screen.
+pub fn Camera.pan(edit self, pixels: Vec2<F64>) fails Problem {
+  claim if fails { identical(self, old self) }
+
+  step = @across_picture(checked_pixel(pixels)) * @distance()
+  @view.position = checked_point(@view.position - step)
+}
