@@ -1,7 +1,7 @@
 // A camera's state. Its parts work out the picture that it sees, and change it. A method that
 // changes a camera checks everything first, so one that fails leaves it as it was.
 
-part framing, moves, picking, picture
+part framing, moves, picking, picture, zooming
 
 import arrays
 import vectors { Vec2, Vec3, vec3 }
@@ -9,8 +9,8 @@ import extra/space { Bounds, Mat3, Mat4, Pose }
 import extra/space/shapes { Ray }
 
 import ./inputs {
-  Extent, Point, Problem, Viewport, checked_angle, checked_box, checked_depth, checked_pixel,
-  checked_point, checked_viewport,
+  Extent, Factor, Point, Problem, Viewport, checked_angle, checked_box, checked_depth,
+  checked_factor, checked_pixel, checked_point, checked_viewport,
 }
 import ./orientation { Orientation, Side, Style, Up }
 
@@ -18,6 +18,7 @@ import ./orientation { Orientation, Side, Style, Up }
 pub type FieldOfView = F64 where 1.0 <= it <= 170.0
 
 pub type Clearance = F64 where 1e-9 <= it <= 1.0
+pub type Farthest = F64 where 1.0 <= it <= 1e6
 pub type Fill = F64 where 0.1 <= it <= 0.99
 
 // Lengths here are in diagonals of the scene, so the defaults suit a screw as well as a city.
@@ -27,6 +28,9 @@ pub data Settings {
 
   // How near the camera comes to a surface.
   clearance: Clearance = 1e-4,
+
+  // How far a zoom backs away from a surface.
+  farthest: Farthest = 100.0,
 
   // How much of the way from the picture's center to its edge a framed box may reach.
   fill: Fill = 0.9,

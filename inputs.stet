@@ -6,7 +6,14 @@ import extra/space { Bounds }
 
 import ./orientation { Angle }
 
-pub type Problem = bad_viewport | bad_box | bad_pixel | bad_depth | bad_amount | out_of_range
+pub type Problem =
+  | bad_viewport
+  | bad_box
+  | bad_pixel
+  | bad_depth
+  | bad_angle
+  | bad_factor
+  | out_of_range
 
 pub Problem is Shown {
   fn text(self) -> Text {
@@ -15,7 +22,8 @@ pub Problem is Shown {
       :bad_box => "a box can't be empty, and must be within 1e18 of the origin"
       :bad_pixel => "a pixel must be within 1e9 of the viewport's corner"
       :bad_depth => "a depth must be from 0 to 1e30, and a depth buffer's value from 0 to 1"
-      :bad_amount => "an angle must be within 1e15 degrees"
+      :bad_angle => "an angle must be within 1e15 degrees"
+      :bad_factor => "a zoom's factor can't be negative or NaN"
       :out_of_range => "the camera and its pivot must stay within 1e30 of the origin"
     }
   }
@@ -27,6 +35,9 @@ pub type Viewport = Vec2<F64> where 1.0 <= it.x <= 1e6 and 1.0 <= it.y <= 1e6
 pub type Pixel = Vec2<F64> where it.x.abs() <= 1e9 and it.y.abs() <= 1e9
 
 pub type Depth = F64 where 0.0 <= it <= 1e30
+
+// How many times larger a zoom makes things. 0 and infinity go as far as a zoom can.
+pub type Factor = F64 where it >= 0.0
 
 // A place for the camera or its pivot. The range has room to frame any Extent in any Viewport.
 pub type Point = Vec3<F64> where is_within(it, 1e30)
@@ -54,4 +65,6 @@ pub fn checked_pixel(pixel: Vec2<F64>) -> Pixel { Pixel.of(pixel) else fail Prob
 
 pub fn checked_depth(depth: F64) -> Depth { Depth.of(depth) else fail Problem.bad_depth }
 
-pub fn checked_angle(degrees: F64) -> Angle { Angle.of(degrees) else fail Problem.bad_amount }
+pub fn checked_angle(degrees: F64) -> Angle { Angle.of(degrees) else fail Problem.bad_angle }
+
+pub fn checked_factor(factor: F64) -> Factor { Factor.of(factor) else fail Problem.bad_factor }

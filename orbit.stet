@@ -20,6 +20,7 @@ pub type Problem = inputs.Problem
 
 // The ranges of the fields above.
 pub type Clearance = camera.Clearance
+pub type Farthest = camera.Farthest
 pub type FieldOfView = camera.FieldOfView
 pub type Fill = camera.Fill
 pub type Extent = inputs.Extent

@@ -81,7 +81,7 @@ test "a move by a bad number is refused" {
   var camera = camera_in(each(Style.all))
   before = camera
   bad = each(F64.nan(), F64.infinity(), -1e300)
-  expect camera.orbit(1.0, bad) fails :bad_amount
+  expect camera.orbit(1.0, bad) fails :bad_angle
   expect camera.pan(vec2(bad, 1.0)) fails :bad_pixel
   expect camera.grab(screen, bad) fails :bad_depth
   expect camera.set_pivot(vec3(0.0, bad, 0.0)) fails :out_of_range

@@ -1,0 +1,89 @@
+import vectors { vec2, vec3 }
+import extra/space { Bounds }
+
+import ../camera { Camera, Settings }
+import ../helpers { AnyBox, Number, drawn_at, model, screen }
+
+const cursor = vec2(450.0, 260.0)
+
+fn depth_of_model(camera: Camera) -> F64 {
+  camera.ray(cursor).intersect_bounds(model) else panic("the cursor is over the model")
+}
+
+test "the point under the cursor stays there, and grows by the factor" {
+  var camera = Camera.new(screen, model)
+  depth = depth_of_model(camera)
+  point = camera.ray(cursor).at(depth)
+  beside = camera.ray(cursor + vec2(10.0, 0.0)).at(depth)
+  factor = each(0.25, 1.0, 3.0)
+  camera.zoom(cursor, depth, factor)
+  expect (drawn_at(camera, point).xy() - cursor).length() < 1e-9
+  expect drawn_at(camera, beside).x.is_near(cursor.x + 10.0 * factor, 1e-9)
+  expect camera.pivot() == point
+}
+
+test "each step toward a surface is shorter, and the last leaves it in view" {
+  var camera = Camera.new(screen, model), last_step = F64.infinity()
+  for _ in 0..200 {
+    eye = camera.eye()
+    camera.zoom(cursor, depth_of_model(camera), 1.25)
+    step = (camera.eye() - eye).length()
+    expect step < last_step or step < 1e-12
+    expect not model.contains_point(camera.eye())
+    last_step = step
+  }
+
+  expect depth_of_model(camera).is_near(camera.clearance(), 1e-12)
+  expect 0.0 < drawn_at(camera, camera.pivot()).z < 1.0
+}
+
+test "no zoom reaches a surface, at any scale" (
+  scene: AnyBox,
+  settings: Settings,
+  zooms: [Number],
+) {
+  var camera = Camera.new(screen, scene.bounds(), settings)
+  surface = camera.ray(cursor).at(camera.distance())
+  for factor in zooms {
+    camera.zoom(cursor, (camera.eye() - surface).dot(camera.axes().z), factor.value().abs())
+    expect (camera.eye() - surface).dot(camera.axes().z) > camera.clearance() * 0.999
+  }
+}
+
+test "a zoom from very far away isn't rounded into the surface" {
+  var camera = Camera.new(screen, model)
+  camera.look_from(:front)
+  camera.frame(Bounds { low: vec3(0.0, 0.0, 1e18), high: vec3(0.0, 0.0, 1e18) })
+  camera.zoom(screen / 2.0, camera.eye().z - model.high.z, F64.infinity())
+  expect camera.eye().z > model.high.z
+}
+
+test "over empty space, a zoom stops short of the pivot's depth" {
+  var camera = Camera.new(screen, model)
+  point = camera.ray(vec2(5.0, 5.0)).at(camera.distance())
+  camera.zoom(vec2(5.0, 5.0), none, 1e12)
+  expect camera.distance().is_near(camera.clearance(), 1e-12) and camera.pivot() == model.center()
+  expect (drawn_at(camera, point).xy() - vec2(5.0, 5.0)).length() < 1e-6
+}
+
+test "zooming out stops at the farthest distance" {
+  var camera = Camera.new(screen, model, Settings { farthest: 20.0 })
+  for _ in 0..3 { camera.zoom(cursor, none, each(0.0, 0.01)) }
+  expect camera.distance().is_near(20.0 * model.size().length(), 1e-9)
+}
+
+test "a camera that's touching a surface can only back away" {
+  var camera = Camera.new(screen, model)
+  eye = camera.eye()
+  camera.zoom(cursor, 0.0, 2.0)
+  expect camera.eye() == eye
+  camera.zoom(cursor, 0.0, 0.5)
+  expect (camera.eye() - eye).dot(camera.axes().z) > camera.clearance()
+}
+
+test "a zoom by a bad factor doesn't even move the pivot" {
+  var camera = Camera.new(screen, model)
+  before = camera
+  expect camera.zoom(cursor, 3.0, each(-1.0, F64.nan())) fails :bad_factor
+  expect camera == before
+}

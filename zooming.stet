@@ -1,0 +1,50 @@
+// Approaches the point under the cursor, and backs away from it.
+
+part of camera
+
+// Makes what's under `pixel` look `factor` times as large, and keeps it under that pixel. `depth`
+// is that surface's, which becomes the pivot. Over empty space it's none, and the pivot's is used.
+pub fn Camera.zoom(edit self, pixel: Vec2<F64>, depth: F64?, factor: F64) fails Problem {
+  claim if fails { identical(self, old self) }
+  claim identical(@view.orientation, old @view.orientation)
+
+  var next = self
+  next.grab(pixel, depth)
+  ray = next.ray(pixel)
+  before = depth else next.distance()
+  nearest = next.margin_at(ray.at(before))
+  farthest = @settings.farthest * max(@scene_size(), @clearance())
+  after = zoomed(before, checked_factor(factor), nearest, farthest)
+  next.view.position = checked_point(@view.position + ray.direction * (before - after))
+  self = next
+}
+
+// Returns the clearance, or more if rounding would swallow that on a move to `point`.
+fn Camera.margin_at(self, point: Vec3<F64>) -> F64 {
+  max(@clearance(), safe_gap(max(point.max_abs_component(), @view.position.max_abs_component())))
+}
+
+// Returns the distance to a surface after a zoom. Each step covers a share of what's left, which is
+// why it slows. A camera that's already past a limit isn't pulled back, since that would be a jump.
+fn zoomed(distance: F64, factor: Factor, nearest: F64, farthest: F64) -> F64 {
+  spec is_real = 0.0 <= distance <= 1e40 and 0.0 < nearest <= 1e40 and 0.0 < farthest <= 1e40
+
+  claim if is_real and factor >= 1.0 and distance / factor >= nearest {
+    result == distance / factor
+  }
+
+  // No zoom reaches the surface, or goes the wrong way.
+  claim if is_real { result >= min(distance, nearest) }
+  claim if is_real {
+    if factor >= 1.0 { result <= distance } else { result >= distance }
+  }
+
+  claim if is_real { result <= max(distance, farthest) }
+
+  if factor >= 1.0 {
+    min(distance, max(distance / factor, nearest))
+  } else {
+    // Starting from `nearest` lets a camera that's touching a surface get away.
+    max(distance, min(max(distance, nearest) / factor, farthest))
+  }
+}
