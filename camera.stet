@@ -1,7 +1,7 @@
 // A camera's state. Its parts work out the picture that it sees, and change it. A method that
 // changes a camera checks everything first, so one that fails leaves it as it was.
 
-part framing, moves, picking, picture, zooming
+part framing, lens, moves, picking, picture, zooming
 
 import arrays
 import vectors { Vec2, Vec3, vec3 }
@@ -9,8 +9,8 @@ import extra/space { Bounds, Mat3, Mat4, Pose }
 import extra/space/shapes { Ray }
 
 import ./inputs {
-  Extent, Factor, Point, Problem, Viewport, checked_angle, checked_box, checked_depth,
-  checked_factor, checked_pixel, checked_point, checked_viewport,
+  Distance, Extent, Factor, Point, Problem, Viewport, checked_angle, checked_box, checked_depth,
+  checked_distance, checked_factor, checked_pixel, checked_point, checked_viewport,
 }
 import ./orientation { Orientation, Side, Style, Up }
 
@@ -38,11 +38,13 @@ pub data Settings {
 
 // All that decides the picture, apart from the viewport and the scene.
 pub type View {
+  // This is the eye, except in a parallel view, where it only has to be on the line of sight.
   position: Point,
   orientation: Orientation,
   up: Up,
   pivot: Point,
   field_of_view: FieldOfView,
+  lens: Lens,
 
   // The box that was last framed. The clip planes take it in, even if it's outside the scene.
   framed: Extent,
@@ -69,6 +71,7 @@ pub fn Camera.new(
     up: settings.up,
     pivot: Vec3.zero(),
     field_of_view: settings.field_of_view,
+    lens: :perspective,
     framed: box,
   }
 

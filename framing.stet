@@ -14,18 +14,29 @@ pub fn Camera.frame(edit self, box: Bounds<F64>) fails Problem {
   clearance = @clearance_with(framed)
 
   // The padding covers the rounding of the camera's position, when that's far from the origin.
-  half_size = framed.expand(magnitude(framed) * 1e-12).size() / 2.0
+  half_size = framed.expand(magnitude(@scene.union(framed)) * 1e-12).size() / 2.0
 
   var distance = clearance
   for offset in corners(half_size) {
     corner = axes.transpose().apply(offset)
     least_depth = max(corner.x.abs() / slopes.x, corner.y.abs() / slopes.y)
-    distance = max(distance, corner.z + max(least_depth, clearance))
+    needed = match @view.lens {
+      :perspective => corner.z + max(least_depth, clearance)
+      :parallel(_) => least_depth
+    }
+
+    distance = max(distance, needed)
   }
 
   pivot = checked_point(framed.center())
   position = checked_point(pivot + axes.z * distance)
-  @view = View { ..@view, position, pivot, framed }
+  lens: Lens = if @view.lens is :parallel(_) {
+    :parallel(checked_distance(distance))
+  } else {
+    :perspective
+  }
+
+  @view = View { ..@view, position, pivot, lens, framed }
 }
 
 fn corners(half_size: Vec3<F64>) -> [Vec3<F64>; 8] {

@@ -36,6 +36,9 @@ pub type Pixel = Vec2<F64> where it.x.abs() <= 1e9 and it.y.abs() <= 1e9
 
 pub type Depth = F64 where 0.0 <= it <= 1e30
 
+// How far the camera is from its subject.
+pub type Distance = F64 where 1e-30 <= it <= 1e31
+
 // How many times larger a zoom makes things. 0 and infinity go as far as a zoom can.
 pub type Factor = F64 where it >= 0.0
 
@@ -68,3 +71,7 @@ pub fn checked_depth(depth: F64) -> Depth { Depth.of(depth) else fail Problem.ba
 pub fn checked_angle(degrees: F64) -> Angle { Angle.of(degrees) else fail Problem.bad_angle }
 
 pub fn checked_factor(factor: F64) -> Factor { Factor.of(factor) else fail Problem.bad_factor }
+
+pub fn checked_distance(distance: F64) -> Distance {
+  Distance.of(distance) else fail Problem.out_of_range
+}

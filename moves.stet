@@ -20,7 +20,7 @@ pub fn Camera.grab(edit self, pixel: Vec2<F64>, depth: F64?) fails Problem {
   ray = @ray(pixel)
   if depth is some(surface) {
     @set_pivot(ray.at(checked_depth(surface)))
-  } else if @pivot_depth() is none {
+  } else if @view.lens is :perspective and @pivot_depth() is none {
     @set_pivot(ray.at(@distance()))
   }
 }
@@ -35,8 +35,10 @@ spec fn Camera.has_picture_of(self, other: Camera) -> Bool {
 }
 
 // Returns the distance that movement is scaled to, which is the pivot's depth. For a pivot that's
-// behind the camera, it's how far away that is.
+// behind the camera, it's how far away that is. For a parallel view, it's the depth at which a
+// perspective one would have the same scale.
 pub fn Camera.distance(self) -> F64 {
+  if @view.lens is :parallel(distance) { return distance }
   @pivot_depth() else max((@view.position - @view.pivot).length(), @clearance())
 }
 

@@ -12,6 +12,7 @@ pub type Camera = camera.Camera
 pub type Settings = camera.Settings
 pub type Clip = camera.Clip
 pub type DepthRange = camera.DepthRange
+pub type Projection = camera.Projection
 pub type Side = orientation.Side
 pub type Style = orientation.Style
 pub type Up = orientation.Up

@@ -7,7 +7,12 @@ part of camera
 // along it is the depth, so `ray.at(depth)` is the point at that depth.
 pub fn Camera.ray(self, pixel: Vec2<F64>) -> Ray fails Problem {
   sideways = @across_picture(checked_pixel(pixel) - @viewport / 2.0)
-  Ray.new(@eye(), sideways - @axes().z) else panic("a ray is finite, and points forward")
+  ray = match @view.lens {
+    :perspective => Ray.new(@eye(), sideways - @axes().z)
+    :parallel(distance) => Ray.new(@eye() + sideways * distance, -@axes().z)
+  }
+
+  ray else panic("a ray is finite, and points forward")
 }
 
 // Returns where `point` is drawn, which may be outside the viewport. Returns none if it isn't in
@@ -15,7 +20,8 @@ pub fn Camera.ray(self, pixel: Vec2<F64>) -> Ray fails Problem {
 pub fn Camera.pixel_of(self, point: Vec3<F64>) -> Vec2<F64>? {
   local = @axes().transpose().apply(point - @eye())
   if not (local.z < 0.0) { return none }
-  @viewport / 2.0 + Vec2 { x: local.x, y: -local.y } / (@pixel_slope() * -local.z)
+  scale = if @view.lens is :parallel(distance) { distance } else { -local.z }
+  @viewport / 2.0 + Vec2 { x: local.x, y: -local.y } / (@pixel_slope() * scale)
 }
 
 // Returns the point that this camera drew at `pixel`, given the depth buffer's value there. Returns
@@ -25,7 +31,10 @@ pub fn Camera.unproject(self, pixel: Vec2<F64>, buffer_value: F64) -> Vec3<F64>?
   ray = @ray(pixel)
   if buffer_value == 1.0 { return none }
   Clip { near, far } = @clip()
-  ray.at(near * far / (far * (1.0 - buffer_value) + near * buffer_value))
+  match @view.lens {
+    :perspective => ray.at(near * far / (far * (1.0 - buffer_value) + near * buffer_value))
+    :parallel(_) => ray.at(near + (far - near) * buffer_value)
+  }
 }
 
 // Returns the size of a pixel at a depth of 1.

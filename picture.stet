@@ -11,7 +11,12 @@ pub type DepthRange = zero_to_one | minus_one_to_one
 // Returns the camera's axes in the world: x is to its right, y is its up and z is behind it.
 pub fn Camera.axes(self) -> Mat3<F64> { @view.orientation.axes(@view.up) }
 
-pub fn Camera.eye(self) -> Vec3<F64> { @view.position }
+// In a parallel view the eye stays just outside the scene, so that no zoom or orbit cuts into it.
+pub fn Camera.eye(self) -> Vec3<F64> {
+  if @view.lens is :perspective { return @view.position }
+  gap = max(@scene_size() / 10.0, @margin_at(@view.position))
+  @view.position + @axes().z * (gap - @depths_of_scene(@view.position).near)
+}
 
 // Returns the transform from the camera's coordinates to the world's.
 pub fn Camera.pose(self) -> Pose<F64> {
@@ -27,8 +32,17 @@ pub fn Camera.view_matrix(self) -> Mat4<F64> {
 // Returns the matrix from the camera's coordinates to clip space.
 pub fn Camera.projection_matrix(self, range: DepthRange = :zero_to_one) -> Mat4<F64> {
   clip = @clip()
-  aspect = @viewport.x / @viewport.y
-  matrix = Mat4.perspective(@view.field_of_view.to_radians(), aspect, clip.near, clip.far)
+  matrix = match @view.lens {
+    :perspective => {
+      aspect = @viewport.x / @viewport.y
+      Mat4.perspective(@view.field_of_view.to_radians(), aspect, clip.near, clip.far)
+    }
+    :parallel(distance) => {
+      half = @slopes() * distance
+      Mat4.orthographic(-half.x, half.x, -half.y, half.y, clip.near, clip.far)
+    }
+  }
+
   match range {
     :zero_to_one => matrix
     :minus_one_to_one => Mat4 {

@@ -11,11 +11,21 @@ pub fn Camera.zoom(edit self, pixel: Vec2<F64>, depth: F64?, factor: F64) fails 
   var next = self
   next.grab(pixel, depth)
   ray = next.ray(pixel)
-  before = depth else next.distance()
-  nearest = next.margin_at(ray.at(before))
   farthest = @settings.farthest * max(@scene_size(), @clearance())
-  after = zoomed(before, checked_factor(factor), nearest, farthest)
-  next.view.position = checked_point(@view.position + ray.direction * (before - after))
+  match @view.lens {
+    :perspective => {
+      before = depth else next.distance()
+      after = zoomed(before, checked_factor(factor), @margin_at(ray.at(before)), farthest)
+      next.view.position = checked_point(@view.position + ray.direction * (before - after))
+    }
+    :parallel(before) => {
+      after = zoomed(before, checked_factor(factor), @margin_at(ray.origin), farthest)
+      sideways = @across_picture(pixel - @viewport / 2.0)
+      next.view.position = checked_point(@view.position + sideways * (before - after))
+      next.view.lens = :parallel(checked_distance(after))
+    }
+  }
+
   self = next
 }
 

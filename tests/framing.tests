@@ -1,18 +1,24 @@
 import vectors { vec2, vec3 }
 import extra/space { Bounds }
 
-import ../camera { Camera, Settings }
+import ../camera { Camera, Projection, Settings }
 import ../helpers { AnyBox, corners_of, drawn_at, is_near, model, screen, shows }
 import ../inputs { Viewport }
+import ../orientation { Style }
 
 test "a framed box shows all eight corners" (
   scene: AnyBox,
   box: AnyBox,
   viewport: Viewport,
   settings: Settings,
+  style: Style,
+  turn: (i16, i16),
 ) {
   var camera = Camera.new(viewport, scene.bounds(), settings)
   expect shows(camera, scene.bounds())
+  camera.set_style(style)
+  camera.set_projection(each(Projection.all))
+  camera.orbit(F64(turn.0), F64(turn.1))
   camera.frame(box.bounds())
   expect shows(camera, box.bounds())
 }
@@ -27,11 +33,16 @@ test "the most extreme boxes fit the most extreme viewports" {
   )
 
   settings = Settings { field_of_view: each(1.0, 170.0), clearance: 1e-9, fill: each(0.1, 0.99) }
-  expect shows(Camera.new(each(vec2(1.0, 1e6), vec2(1e6, 1.0)), box, settings), box)
+  var camera = Camera.new(each(vec2(1.0, 1e6), vec2(1e6, 1.0)), each(box, model), settings)
+  camera.set_projection(each(Projection.all))
+  camera.frame(box)
+  expect shows(camera, box)
 }
 
 test "a framed box is centered, and as large as the fill allows" {
-  camera = Camera.new(each(screen, vec2(300.0, 900.0)), model, Settings { fill: 0.8 })
+  var camera = Camera.new(each(screen, vec2(300.0, 900.0)), model, Settings { fill: 0.8 })
+  camera.set_projection(each(Projection.all))
+  camera.frame(model)
   middle = camera.viewport / 2.0
   expect is_near(camera.pivot(), vec3(1.0, 0.5, -1.0))
   expect (drawn_at(camera, camera.pivot()).xy() - middle).length() < 1e-9

@@ -1,10 +1,11 @@
 import vectors { vec2 }
 
-import ../camera { Camera, Settings }
+import ../camera { Camera, Projection, Settings }
 import ../helpers { corners_of, drawn_at, is_near, model, screen }
 
 test "a ray's points are drawn at its pixel and depth" (x: i16, y: i16, settings: Settings) {
-  camera = Camera.new(screen, model, settings)
+  var camera = Camera.new(screen, model, settings)
+  camera.set_projection(each(Projection.all))
   pixel = vec2(F64(x), F64(y)) / 4.0
   depth = each(0.5, 7.0, 300.0)
   point = camera.ray(pixel).at(depth)
@@ -19,7 +20,8 @@ test "a point behind the eye has no pixel" {
 }
 
 test "the depth buffer leads back to the point that was drawn" {
-  camera = Camera.new(screen, model)
+  var camera = Camera.new(screen, model)
+  camera.set_projection(each(Projection.all))
   for corner in corners_of(model) {
     at = drawn_at(camera, corner)
     expect camera.unproject(at.xy(), at.z) is some(point) and is_near(point, corner)

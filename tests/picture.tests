@@ -1,7 +1,7 @@
 import vectors { vec2, vec3 }
 import extra/space { Mat4 }
 
-import ../camera { Camera, DepthRange, Settings }
+import ../camera { Camera, DepthRange, Projection, Settings }
 import ../helpers { corners_of, drawn_at, is_near, model, screen, shows }
 import ../orientation { Up }
 
@@ -22,7 +22,8 @@ test "the pose and the view matrix are those of a camera that looks at the pivot
 }
 
 test "each depth range runs from the near plane to the far one" {
-  camera = Camera.new(screen, model)
+  var camera = Camera.new(screen, model)
+  camera.set_projection(each(Projection.all))
   (range, start) = each((DepthRange.zero_to_one, 0.0), (DepthRange.minus_one_to_one, -1.0))
   for (depth, expected) in [(camera.clip().near, start), (camera.clip().far, 1.0)] {
     device = camera.projection_matrix(range).project(vec3(0.0, 0.0, -depth))

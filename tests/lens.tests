@@ -1,0 +1,72 @@
+import vectors { vec2 }
+
+import ../camera { Camera, Projection, Settings }
+import ../helpers { corners_of, drawn_at, is_near, model, screen, shows }
+
+const cursor = vec2(450.0, 260.0)
+
+fn parallel_camera() -> Camera {
+  var camera = Camera.new(screen, model)
+  camera.set_projection(:parallel)
+  camera
+}
+
+test "the subject keeps its size and place, whatever the zoom" (settings: Settings, zoom: u8) {
+  var camera = Camera.new(screen, model, settings)
+  for projection in [Projection.parallel, :perspective] {
+    camera.zoom(cursor, camera.ray(cursor).intersect_bounds(model), (F64(zoom) + 1.0) / 16.0)
+    camera.orbit(20.0, 5.0)
+    subject = [camera.pivot(), camera.pivot() + camera.axes().x * camera.distance()]
+    before = camera
+    camera.set_projection(projection)
+    for point in subject {
+      expect (drawn_at(camera, point).xy() - drawn_at(before, point).xy()).length() < 1e-4
+    }
+  }
+}
+
+test "switching there and back leaves the camera as it was" {
+  var camera = parallel_camera()
+  camera.set_projection(:perspective)
+  expect camera == Camera.new(screen, model)
+}
+
+test "a pivot behind the camera still gives a parallel view a scale" {
+  var camera = Camera.new(screen, model)
+  camera.set_pivot(camera.eye() + camera.axes().z * each(0.0, 20.0))
+  camera.set_projection(:parallel)
+  expect camera.distance() >= camera.clearance()
+}
+
+test "a new pivot doesn't rescale a parallel view" {
+  var camera = parallel_camera()
+  before = drawn_at(camera, model.low)
+  camera.grab(cursor, 0.5)
+  expect drawn_at(camera, model.low) == before
+}
+
+test "a parallel zoom holds the cursor's point, and never cuts into the model" {
+  var camera = parallel_camera()
+  depth = camera.ray(cursor).intersect_bounds(model) else panic("the cursor is over the model")
+  point = camera.ray(cursor).at(depth)
+  beside = camera.ray(cursor + vec2(10.0, 0.0)).at(0.0)
+  camera.zoom(cursor, depth, 3.0)
+  expect drawn_at(camera, beside).x.is_near(cursor.x + 30.0, 1e-9)
+
+  camera.zoom(cursor, depth, F64.infinity())
+  expect (drawn_at(camera, point).xy() - cursor).length() < 1e-6
+  expect camera.distance() == camera.clearance() and is_near(camera.pivot(), point)
+  expect corners_of(model).all(corner => 0.0 < drawn_at(camera, corner).z < 1.0)
+}
+
+test "a parallel pan moves everything by as many pixels" {
+  var camera = parallel_camera()
+  camera.frame(model)
+  before = camera
+  camera.pan(vec2(12.0, -7.0))
+  expect shows(camera, model)
+  for corner in corners_of(model) {
+    moved = drawn_at(camera, corner).xy() - drawn_at(before, corner).xy()
+    expect (moved - vec2(12.0, -7.0)).length() < 1e-9
+  }
+}
