@@ -4,6 +4,7 @@
 part framing, lens, moves, picking, picture, zooming
 
 import arrays
+import json { Json }
 import vectors { Vec2, Vec3, vec3 }
 import extra/space { Bounds, Mat3, Mat4, Pose }
 import extra/space/shapes { Ray }
@@ -50,11 +51,21 @@ pub type View {
   framed: Extent,
 }
 
+pub View is Json
+
 pub type Camera {
   view: View,
   pub readonly viewport: Viewport,
   pub readonly scene: Extent,
   settings: Settings,
+}
+  claim every pub method except [resize, set_scene] { @has_surroundings_of(old self) }
+
+// Whether the cameras agree on all that a View leaves out.
+spec fn Camera.has_surroundings_of(self, other: Camera) -> Bool {
+  identical(@viewport, other.viewport)
+    and identical(@scene, other.scene)
+    and identical(@settings, other.settings)
 }
 
 // Makes a turntable camera that frames `scene` from the isometric side. `viewport` is a width and
@@ -87,6 +98,20 @@ pub fn Camera.resize(edit self, viewport: Vec2<F64>) fails Problem {
 
 // Says that what's drawn has changed. This moves the clip planes, and not the picture.
 pub fn Camera.set_scene(edit self, scene: Bounds<F64>) fails Problem { @scene = checked_box(scene) }
+
+pub fn Camera.save(self) -> View { @view }
+
+// Goes back to a saved view, with its pivot, style and projection. The viewport stays as it is.
+pub fn Camera.recall(edit self, view: View) {
+  claim identical(@save(), view)
+  claim every earlier: Camera {
+    if identical(earlier.save(), view) and earlier.has_surroundings_of(old self) {
+      identical(self, earlier)
+    }
+  }
+
+  @view = view
+}
 
 pub fn Camera.pivot(self) -> Vec3<F64> { @view.pivot }
 

@@ -19,8 +19,10 @@ pub type Pitch = F64 where -90.0 <= it <= 90.0
 // An amount to turn by. Beyond this range, an F64 can't tell one degree from the next.
 pub type Angle = F64 where -1e15 <= it <= 1e15
 
+pub type Rotation = Quat<F64> where (it.parts.sum(part => part * part) - 1.0).abs() <= 1e-14
+
 // A turntable keeps its angles, and not a rotation, so that it has a heading even at a pole.
-pub type Orientation = turntable(Yaw, Pitch) | free(Quat<F64>)
+pub type Orientation = turntable(Yaw, Pitch) | free(Rotation)
 
 // The standard views, named for the side of the model that they show.
 pub table Side | yaw: Yaw | pitch: Pitch {
@@ -110,7 +112,7 @@ pub fn Orientation.in_style(self, style: Style, up: Up) -> Orientation {
   if @style() == style { return self }
   match style {
     :turntable => leveled(@axes(up), up)
-    :free => :free(@rotation(up))
+    :free => :free(normalized(@rotation(up)))
   }
 }
 
@@ -132,7 +134,12 @@ fn wrapped(degrees: F64) -> Yaw {
 }
 
 // Turns a camera about an axis in its own coordinates, whose length is the angle.
-fn spun(rotation: Quat<F64>, degrees: Vec3<F64>) -> Quat<F64> {
+fn spun(rotation: Quat<F64>, degrees: Vec3<F64>) -> Rotation {
   turn = Quat.from_rotation_vector(degrees.map(F64.to_radians))
-  rotation.times(turn).normalize() else panic("a product of rotations is a rotation")
+  normalized(rotation.times(turn))
+}
+
+fn normalized(rotation: Quat<F64>) -> Rotation {
+  unit = rotation.normalize() else panic("a rotation's length is near 1")
+  Rotation.of(unit) else panic("a normalized rotation is within a few roundings of length 1")
 }
