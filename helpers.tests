@@ -4,6 +4,7 @@ import vectors { Vec2, Vec3, vec2, vec3 }
 import extra/space { Bounds }
 
 import ./camera { Camera }
+import ./controls { Controls, Event }
 
 pub const screen: Vec2<F64> = vec2(800.0, 600.0)
 pub const model: Bounds<F64> = Bounds { low: vec3(-2.0, -1.0, -3.0), high: vec3(4.0, 2.0, 1.0) }
@@ -36,6 +37,28 @@ pub fn shows(camera: Camera, box: Bounds<F64>) -> Bool {
     at = drawn_at(camera, corner)
     0.0 < at.x < camera.viewport.x and 0.0 < at.y < camera.viewport.y and 0.0 < at.z < 1.0
   })
+}
+
+// An app that shows `model` as a solid box.
+pub data Viewer { camera: Camera, controls: Controls }
+
+pub fn Viewer.new() -> Viewer {
+  Viewer { camera: Camera.new(screen, model), controls: Controls.new() }
+}
+
+pub fn Viewer.send(edit self, events: [Event]) {
+  for event in events {
+    @controls.handle(edit @camera, event, probe => probe.ray.intersect_bounds(model))
+  }
+}
+
+pub fn Viewer.surface_at(self, pixel: Vec2<F64>) -> Vec3<F64> {
+  ray = @camera.ray(pixel)
+  ray.at(ray.intersect_bounds(model) else panic("the pixel is over the model"))
+}
+
+pub fn Viewer.draws(self, point: Vec3<F64>, pixel: Vec2<F64>) -> Bool {
+  (drawn_at(@camera, point).xy() - pixel).length() < 1e-6
 }
 
 // Generated tests draw numbers of every size that a box may have, with 0 among them.

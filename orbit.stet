@@ -5,6 +5,7 @@ pub module
 must only panic explicitly
 
 import ./camera
+import ./controls
 import ./inputs
 import ./orientation
 
@@ -18,6 +19,12 @@ pub type Side = orientation.Side
 pub type Style = orientation.Style
 pub type Up = orientation.Up
 
+pub type Controls = controls.Controls
+pub type Speeds = controls.Speeds
+pub type Event = controls.Event
+pub type Drag = controls.Drag
+pub type Probe = controls.Probe
+
 pub type Problem = inputs.Problem
 
 // The ranges of the fields above.
@@ -25,6 +32,8 @@ pub type Clearance = camera.Clearance
 pub type Farthest = camera.Farthest
 pub type FieldOfView = camera.FieldOfView
 pub type Fill = camera.Fill
+pub type OrbitSpeed = controls.OrbitSpeed
+pub type ZoomSpeed = controls.ZoomSpeed
 pub type Extent = inputs.Extent
 pub type Viewport = inputs.Viewport
 pub type Pitch = orientation.Pitch

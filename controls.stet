@@ -1,0 +1,117 @@
+// Turns input events into moves of a camera. It remembers only what's held down, and nothing about
+// the world, so the camera can be framed or recalled in the middle of a gesture.
+
+import vectors { Vec2, Vec3 }
+import extra/space/shapes { Ray }
+
+import ./camera { Camera }
+import ./inputs { Pixel, Problem, checked_pixel }
+
+// What dragging one pointer does. The caller chooses, by the button or the modifier keys.
+pub type Drag = orbit | pan | zoom
+
+// A pointer is any number that tells the mouse and each finger apart.
+pub type Event =
+  | press(pointer: Int, pixel: Vec2<F64>, drag: Drag)
+  | move(pointer: Int, pixel: Vec2<F64>)
+  | release(pointer: Int)
+  // Notches over 0 zoom in, and needn't be whole.
+  | wheel(pixel: Vec2<F64>, notches: F64)
+  // Lets go of everything. Send it when the window loses the focus.
+  | cancel
+
+pub type OrbitSpeed = F64 where -3600.0 <= it <= 3600.0
+pub type ZoomSpeed = F64 where 0.001 <= it <= 1000.0
+
+pub data Speeds {
+  // The degrees of orbit for a drag as long as the viewport is high.
+  orbit: OrbitSpeed = 180.0,
+
+  // The magnification for such a drag upward, and for a notch of the wheel. Under 1, it's reversed.
+  drag_zoom: ZoomSpeed = 20.0,
+  wheel_zoom: ZoomSpeed = 1.2,
+}
+
+// A question for the caller: how deep is the surface at this pixel, which is along this ray?
+pub data Probe { pixel: Vec2<F64>, ray: Ray }
+
+// Returns the depth of a point that's on the ray, or of the nearest one that is.
+pub fn Probe.depth_of(self, point: Vec3<F64>) -> F64 {
+  max((point - @ray.origin).dot(@ray.direction) / @ray.direction.length_squared(), 0.0)
+}
+
+// A pointer that's pressed.
+type Contact { pointer: Int, drag: Drag, start: Pixel, pixel: Pixel }
+
+pub type Controls { pub speeds: Speeds, contacts: List<Contact> = [] }
+
+pub fn Controls.new(speeds: Speeds = Speeds {}) -> Controls { Controls { speeds } }
+
+// Applies an event to the camera. `depth_at` returns the depth of the nearest surface, or none for
+// empty space. It's asked at most once, and only if the event needs it.
+pub fn Controls.handle(edit self, edit camera: Camera, event: Event, depth_at: fn(Probe) -> F64?)
+    fails Problem {
+  claim if fails { identical(self, old self) and identical(camera, old camera) }
+  claim camera.style() == (old camera).style()
+
+  // An event may take several moves, and a late one may fail.
+  var controls = self, moved = camera
+  controls.apply(edit moved, event, depth_at)
+  self = controls
+  camera = moved
+}
+
+fn Controls.apply(edit self, edit camera: Camera, event: Event, depth_at: fn(Probe) -> F64?) {
+  match event {
+    :press(pointer, pixel, drag) => {
+      start = checked_pixel(pixel)
+      @release(pointer)
+      if @contacts.is_empty() { camera.grab(start, depth_under(camera, start, depth_at)) }
+      @contacts.push(Contact { pointer, drag, start, pixel: start })
+    }
+    :move(pointer, pixel) => @move(edit camera, pointer, checked_pixel(pixel), depth_at)
+    :release(pointer) => @release(pointer)
+    :wheel(pixel, notches) => zoom_at(edit camera, pixel, @speeds.wheel_zoom.pow(notches), depth_at)
+    :cancel => @contacts.clear()
+  }
+}
+
+fn Controls.release(edit self, pointer: Int) {
+  @contacts.retain(contact => contact.pointer != pointer)
+}
+
+fn Controls.move(
+  edit self,
+  edit camera: Camera,
+  pointer: Int,
+  pixel: Pixel,
+  depth_at: fn(Probe) -> F64?,
+) {
+  index = @contacts.find_where(contact => contact.pointer == pointer) else return
+  contact = @contacts[index]
+  if @contacts.size == 1 { @drag(edit camera, contact, pixel - contact.pixel, depth_at) }
+  @contacts[index].pixel = pixel
+}
+
+fn Controls.drag(
+  self,
+  edit camera: Camera,
+  contact: Contact,
+  step: Vec2<F64>,
+  depth_at: fn(Probe) -> F64?,
+) {
+  heights = step / camera.viewport.y
+  match contact.drag {
+    :orbit => camera.orbit(heights.x * @speeds.orbit, heights.y * @speeds.orbit)
+    :pan => camera.pan(step)
+    :zoom => zoom_at(edit camera, contact.start, @speeds.drag_zoom.pow(-heights.y), depth_at)
+  }
+}
+
+fn zoom_at(edit camera: Camera, pixel: Vec2<F64>, factor: F64, depth_at: fn(Probe) -> F64?) {
+  camera.zoom(pixel, depth_under(camera, pixel, depth_at), factor)
+}
+
+fn depth_under(camera: Camera, pixel: Vec2<F64>, depth_at: fn(Probe) -> F64?) -> F64? {
+  depth_at(Probe { pixel, ray: camera.ray(pixel) })
+}
