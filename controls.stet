@@ -2,6 +2,7 @@
 // the world, so the camera can be framed or recalled in the middle of a gesture.
 
 import vectors { Vec2, Vec3 }
+import extra/space
 import extra/space/shapes { Ray }
 
 import ./camera { Camera }
@@ -10,13 +11,16 @@ import ./inputs { Pixel, Problem, checked_pixel }
 // What dragging one pointer does. The caller chooses, by the button or the modifier keys.
 pub type Drag = orbit | pan | zoom
 
-// A pointer is any number that tells the mouse and each finger apart.
+// A pointer is any number that tells the mouse and each finger apart. While two are pressed,
+// they pinch.
 pub type Event =
   | press(pointer: Int, pixel: Vec2<F64>, drag: Drag)
   | move(pointer: Int, pixel: Vec2<F64>)
   | release(pointer: Int)
   // Notches over 0 zoom in, and needn't be whole.
   | wheel(pixel: Vec2<F64>, notches: F64)
+  // A pinch that a trackpad has already turned into a factor, since its last event.
+  | magnify(pixel: Vec2<F64>, factor: F64)
   // Lets go of everything. Send it when the window loses the focus.
   | cancel
 
@@ -72,6 +76,7 @@ fn Controls.apply(edit self, edit camera: Camera, event: Event, depth_at: fn(Pro
     :move(pointer, pixel) => @move(edit camera, pointer, checked_pixel(pixel), depth_at)
     :release(pointer) => @release(pointer)
     :wheel(pixel, notches) => zoom_at(edit camera, pixel, @speeds.wheel_zoom.pow(notches), depth_at)
+    :magnify(pixel, factor) => zoom_at(edit camera, pixel, factor, depth_at)
     :cancel => @contacts.clear()
   }
 }
@@ -89,7 +94,12 @@ fn Controls.move(
 ) {
   index = @contacts.find_where(contact => contact.pointer == pointer) else return
   contact = @contacts[index]
-  if @contacts.size == 1 { @drag(edit camera, contact, pixel - contact.pixel, depth_at) }
+  if @contacts.size == 1 {
+    @drag(edit camera, contact, pixel - contact.pixel, depth_at)
+  } else if index < 2 {
+    pinch(edit camera, @contacts[1 - index].pixel, contact.pixel, pixel, depth_at)
+  }
+
   @contacts[index].pixel = pixel
 }
 
@@ -106,6 +116,22 @@ fn Controls.drag(
     :pan => camera.pan(step)
     :zoom => zoom_at(edit camera, contact.start, @speeds.drag_zoom.pow(-heights.y), depth_at)
   }
+}
+
+// Follows one finger of a pinch, while the other is `still`.
+fn pinch(edit camera: Camera, still: Pixel, from: Pixel, to: Pixel, depth_at: fn(Probe) -> F64?) {
+  middle = (still + from) / 2.0
+  (before, after) = (from - still, to - still)
+
+  // Fingers on the same pixel have no spread or direction to compare.
+  if min(before.length(), after.length()) >= 1.0 {
+    zoom_at(edit camera, middle, after.length() / before.length(), depth_at)
+    camera.twist(middle, space.signed_angle_between(before, after).to_degrees())
+  } else {
+    camera.grab(middle, depth_under(camera, middle, depth_at))
+  }
+
+  camera.pan((to - from) / 2.0)
 }
 
 fn zoom_at(edit camera: Camera, pixel: Vec2<F64>, factor: F64, depth_at: fn(Probe) -> F64?) {

@@ -57,6 +57,16 @@ pub fn Camera.orbit(edit self, right: F64, down: F64) fails Problem {
   @swing(@view.pivot, @view.orientation.turned(checked_angle(right), checked_angle(down)))
 }
 
+// Turns the picture `clockwise` about `pixel`, by so many degrees. A turntable stays as it is.
+pub fn Camera.twist(edit self, pixel: Vec2<F64>, clockwise: F64) fails Problem {
+  claim if fails or (old self).style() == :turntable { identical(self, old self) }
+  claim @style() == (old self).style()
+
+  sideways = @across_picture(checked_pixel(pixel) - @viewport / 2.0) * @distance()
+  orientation = @view.orientation.twisted(checked_angle(clockwise))
+  if @style() is :free { @swing(@view.position + sideways, orientation) }
+}
+
 // Swings about the pivot to a standard view. To center the model too, frame it afterward.
 pub fn Camera.look_from(edit self, side: Side) fails Problem {
   claim if fails { identical(self, old self) }

@@ -104,6 +104,13 @@ pub fn Orientation.turned(self, right: Angle, down: Angle) -> Orientation {
   }
 }
 
+// Returns the orientation in which the picture has turned clockwise. A turntable stays level.
+pub fn Orientation.twisted(self, clockwise: Angle) -> Orientation {
+  claim result.style() == @style()
+
+  if self is :free(rotation) { :free(spun(rotation, vec3(0.0, 0.0, clockwise))) } else { self }
+}
+
 // Returns the orientation that looks the same way in another style. A turntable loses any roll.
 pub fn Orientation.in_style(self, style: Style, up: Up) -> Orientation {
   claim result.style() == style

@@ -1,0 +1,65 @@
+import vectors { Vec2, vec2 }
+
+import ../camera { Projection }
+import ../helpers { Viewer, is_near, model, screen }
+import ../orientation { Style }
+
+const thumb = vec2(380.0, 320.0)
+const finger = vec2(460.0, 280.0)
+
+// Both fingers are on the model's front face, which is square on to the camera.
+fn pinching(style: Style) -> Viewer {
+  var viewer = Viewer.new()
+  viewer.camera.set_style(style)
+  viewer.camera.set_projection(each(Projection.all))
+  viewer.camera.look_from(:front)
+  viewer.send([:press(1, thumb, :orbit), :press(2, finger, :orbit)])
+  viewer
+}
+
+test "in the free style, the model sticks to both fingers" {
+  var viewer = pinching(:free)
+  under_thumb = viewer.surface_at(thumb)
+  under_finger = viewer.surface_at(finger)
+  viewer.send([:move(1, vec2(300.0, 250.0)), :move(2, vec2(500.0, 400.0))])
+  expect viewer.draws(under_thumb, vec2(300.0, 250.0))
+  expect viewer.draws(under_finger, vec2(500.0, 400.0))
+}
+
+test "on a turntable, a pinch zooms and pans but doesn't twist" {
+  var viewer = pinching(:turntable)
+  axes = viewer.camera.axes()
+  between = viewer.surface_at((thumb + finger) / 2.0)
+  beside = viewer.surface_at((thumb + finger) / 2.0 + vec2(10.0, 0.0))
+
+  // The fingers end twice as far apart, and a quarter turn around.
+  viewer.send([:move(1, vec2(260.0, 120.0)), :move(2, vec2(340.0, 280.0))])
+  expect viewer.draws(between, vec2(300.0, 200.0)) and viewer.draws(beside, vec2(320.0, 200.0))
+  expect viewer.camera.axes() == axes
+}
+
+test "fingers that meet and part only pan" {
+  var viewer = pinching(each(Style.all))
+  between = viewer.surface_at((thumb + finger) / 2.0)
+  beside = viewer.surface_at((thumb + finger) / 2.0 + vec2(10.0, 0.0))
+  viewer.send([:move(1, finger), :move(1, thumb)])
+  expect viewer.draws(between, (thumb + finger) / 2.0)
+  expect viewer.draws(beside, (thumb + finger) / 2.0 + vec2(10.0, 0.0))
+}
+
+test "a third finger waits its turn, and lifting a finger causes no jump" {
+  var viewer = pinching(:turntable)
+  before = viewer.camera
+  viewer.send([:press(3, thumb, :pan), :move(3, screen), :release(1), :release(2)])
+  expect viewer.camera == before
+  viewer.send([:move(3, screen)])
+  expect is_near(viewer.camera.eye(), before.eye())
+}
+
+test "a trackpad's pinch stops short of the surface" {
+  var viewer = Viewer.new()
+  point = viewer.surface_at(finger)
+  viewer.send([:magnify(finger, 1e30)])
+  expect viewer.draws(point, finger) and not model.contains_point(viewer.camera.eye())
+  expect viewer.camera.distance().is_near(viewer.camera.clearance(), 1e-12)
+}
