@@ -1,7 +1,7 @@
 // A camera's state. Its parts work out the picture that it sees, and change it. A method that
 // changes a camera checks everything first, so one that fails leaves it as it was.
 
-part framing, lens, moves, picking, picture, zooming
+part flight, framing, lens, moves, picking, picture, zooming
 
 import arrays
 import json { Json }
@@ -20,6 +20,7 @@ pub type FieldOfView = F64 where 1.0 <= it <= 170.0
 
 pub type Clearance = F64 where 1e-9 <= it <= 1.0
 pub type Farthest = F64 where 1.0 <= it <= 1e6
+pub type Stride = F64 where 0.0 <= it <= 1.0
 pub type Fill = F64 where 0.1 <= it <= 0.99
 
 // Lengths here are in diagonals of the scene, so the defaults suit a screw as well as a city.
@@ -32,6 +33,9 @@ pub data Settings {
 
   // How far a zoom backs away from a surface.
   farthest: Farthest = 100.0,
+
+  // Flying forward or backward slows no further once a surface is this near, so that it gets past.
+  shortest_stride: Stride = 0.01,
 
   // How much of the way from the picture's center to its edge a framed box may reach.
   fill: Fill = 0.9,
@@ -129,6 +133,8 @@ pub fn Camera.clearance(self) -> F64 { @clearance_with(@view.framed) }
 fn Camera.clearance_with(self, framed: Extent) -> F64 {
   max(@settings.clearance * @scene_size(), safe_gap(magnitude(@scene.union(framed))))
 }
+
+fn Camera.farthest(self) -> F64 { @settings.farthest * max(@scene_size(), @clearance()) }
 
 // Returns a distance that rounding can't close, among coordinates as large as `magnitude`.
 fn safe_gap(magnitude: F64) -> F64 { magnitude * 1e-9 }

@@ -1,7 +1,7 @@
 // Turns input events into moves of a camera. It remembers only what's held down, and nothing about
 // the world, so the camera can be framed or recalled in the middle of a gesture.
 
-import vectors { Vec2, Vec3 }
+import vectors { Vec2, Vec3, vec3 }
 import extra/space
 import extra/space/shapes { Ray }
 
@@ -10,6 +10,9 @@ import ./inputs { Pixel, Problem, checked_pixel }
 
 // What dragging one pointer does. The caller chooses, by the button or the modifier keys.
 pub type Drag = orbit | pan | zoom
+
+// The flight keys. The caller chooses which keys of the keyboard they are.
+pub type Key = forward | backward | left | right | up | down
 
 // A pointer is any number that tells the mouse and each finger apart. While two are pressed,
 // they pinch.
@@ -21,9 +24,14 @@ pub type Event =
   | wheel(pixel: Vec2<F64>, notches: F64)
   // A pinch that a trackpad has already turned into a factor, since its last event.
   | magnify(pixel: Vec2<F64>, factor: F64)
+  | key_down(Key)
+  | key_up(Key)
+  // Flies for the time since the last frame.
+  | tick(Duration)
   // Lets go of everything. Send it when the window loses the focus.
   | cancel
 
+pub type FlightSpeed = F64 where 0.0 <= it <= 1000.0
 pub type OrbitSpeed = F64 where -3600.0 <= it <= 3600.0
 pub type ZoomSpeed = F64 where 0.001 <= it <= 1000.0
 
@@ -34,6 +42,9 @@ pub data Speeds {
   // The magnification for such a drag upward, and for a notch of the wheel. Under 1, it's reversed.
   drag_zoom: ZoomSpeed = 20.0,
   wheel_zoom: ZoomSpeed = 1.2,
+
+  // How many times in a second flight covers the distance to what's under the cursor.
+  flight: FlightSpeed = 1.0,
 }
 
 // A question for the caller: how deep is the surface at this pixel, which is along this ray?
@@ -47,9 +58,19 @@ pub fn Probe.depth_of(self, point: Vec3<F64>) -> F64 {
 // A pointer that's pressed.
 type Contact { pointer: Int, drag: Drag, start: Pixel, pixel: Pixel }
 
-pub type Controls { pub speeds: Speeds, contacts: List<Contact> = [] }
+pub type Controls {
+  pub speeds: Speeds,
+  contacts: List<Contact> = [],
+  keys: Set<Key> = Set(),
+
+  // Where a pointer last moved to, whether or not it was pressed.
+  cursor: Pixel? = none,
+}
 
 pub fn Controls.new(speeds: Speeds = Speeds {}) -> Controls { Controls { speeds } }
+
+// Whether ticks would move the camera. An app that only draws on demand needs frames until it ends.
+pub fn Controls.is_flying(self) -> Bool { @heading() is not none }
 
 // Applies an event to the camera. `depth_at` returns the depth of the nearest surface, or none for
 // empty space. It's asked at most once, and only if the event needs it.
@@ -77,7 +98,13 @@ fn Controls.apply(edit self, edit camera: Camera, event: Event, depth_at: fn(Pro
     :release(pointer) => @release(pointer)
     :wheel(pixel, notches) => zoom_at(edit camera, pixel, @speeds.wheel_zoom.pow(notches), depth_at)
     :magnify(pixel, factor) => zoom_at(edit camera, pixel, factor, depth_at)
-    :cancel => @contacts.clear()
+    :key_down(key) => @keys.add(key)
+    :key_up(key) => _ = @keys.swap_remove(key)
+    :tick(elapsed) => @fly(edit camera, elapsed, depth_at)
+    :cancel => {
+      @contacts.clear()
+      @keys.clear()
+    }
   }
 }
 
@@ -92,6 +119,7 @@ fn Controls.move(
   pixel: Pixel,
   depth_at: fn(Probe) -> F64?,
 ) {
+  @cursor = pixel
   index = @contacts.find_where(contact => contact.pointer == pointer) else return
   contact = @contacts[index]
   if @contacts.size == 1 {
@@ -116,6 +144,28 @@ fn Controls.drag(
     :pan => camera.pan(step)
     :zoom => zoom_at(edit camera, contact.start, @speeds.drag_zoom.pow(-heights.y), depth_at)
   }
+}
+
+fn Controls.fly(self, edit camera: Camera, elapsed: Duration, depth_at: fn(Probe) -> F64?) {
+  if elapsed < 0s { fail Problem.bad_time }
+  heading = @heading() else return
+
+  // A drag keeps the pivot that it began with.
+  if @contacts.is_empty() {
+    cursor = @cursor else { camera.viewport / 2.0 }
+    camera.grab(cursor, depth_under(camera, cursor, depth_at))
+  }
+
+  camera.fly(heading * (@speeds.flight * elapsed.float_seconds()))
+}
+
+// Returns the direction of flight in the camera's coordinates, or none if the keys cancel out.
+fn Controls.heading(self) -> Vec3<F64>? {
+  vec3(@axis(:right, :left), @axis(:up, :down), @axis(:backward, :forward)).normalize()
+}
+
+fn Controls.axis(self, plus: Key, minus: Key) -> F64 {
+  if @keys.has(plus) == @keys.has(minus) { 0.0 } else if @keys.has(plus) { 1.0 } else { -1.0 }
 }
 
 // Follows one finger of a pinch, while the other is `still`.

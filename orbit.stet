@@ -23,6 +23,7 @@ pub type Controls = controls.Controls
 pub type Speeds = controls.Speeds
 pub type Event = controls.Event
 pub type Drag = controls.Drag
+pub type Key = controls.Key
 pub type Probe = controls.Probe
 
 pub type Problem = inputs.Problem
@@ -32,6 +33,8 @@ pub type Clearance = camera.Clearance
 pub type Farthest = camera.Farthest
 pub type FieldOfView = camera.FieldOfView
 pub type Fill = camera.Fill
+pub type Stride = camera.Stride
+pub type FlightSpeed = controls.FlightSpeed
 pub type OrbitSpeed = controls.OrbitSpeed
 pub type ZoomSpeed = controls.ZoomSpeed
 pub type Extent = inputs.Extent

@@ -11,15 +11,14 @@ pub fn Camera.zoom(edit self, pixel: Vec2<F64>, depth: F64?, factor: F64) fails 
   var next = self
   next.grab(pixel, depth)
   ray = next.ray(pixel)
-  farthest = @settings.farthest * max(@scene_size(), @clearance())
   match @view.lens {
     :perspective => {
       before = depth else next.distance()
-      after = zoomed(before, checked_factor(factor), @margin_at(ray.at(before)), farthest)
+      after = zoomed(before, checked_factor(factor), @margin_at(ray.at(before)), @farthest())
       next.view.position = checked_point(@view.position + ray.direction * (before - after))
     }
     :parallel(before) => {
-      after = zoomed(before, checked_factor(factor), @margin_at(ray.origin), farthest)
+      after = zoomed(before, checked_factor(factor), @margin_at(ray.origin), @farthest())
       sideways = @across_picture(pixel - @viewport / 2.0)
       next.view.position = checked_point(@view.position + sideways * (before - after))
       next.view.lens = :parallel(checked_distance(after))

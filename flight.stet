@@ -1,0 +1,34 @@
+// Flies along the camera's own axes.
+
+part of camera
+
+// Moves by `step`, whose x is right, y is up and z is backward. Its unit is the distance to the
+// pivot, which comes along. Unlike a zoom, flight passes through surfaces.
+pub fn Camera.fly(edit self, step: Vec3<F64>) fails Problem {
+  claim if fails { identical(self, old self) }
+  claim identical(@view.orientation, old @view.orientation)
+
+  // With no upper limit, backing away from a surface would speed up without end.
+  unit = min(@distance(), @farthest())
+  var next = self
+  match @view.lens {
+    :perspective => {
+      forward_unit = max(unit, @settings.shortest_stride * @scene_size())
+      next.carry(step * vec3(unit, unit, forward_unit))
+    }
+    // Moving forward wouldn't change a parallel picture, so it zooms.
+    :parallel(_) => {
+      next.carry(step * vec3(unit, unit, 0.0))
+      next.zoom(@viewport / 2.0, none, (-step.z).exp())
+    }
+  }
+
+  self = next
+}
+
+// Moves the camera and its pivot together, by an offset in the camera's coordinates.
+fn Camera.carry(edit self, offset: Vec3<F64>) fails Problem {
+  shift = @axes().apply(offset)
+  position = checked_point(@view.position + shift)
+  @view = View { ..@view, position, pivot: checked_point(@view.pivot + shift) }
+}

@@ -1,0 +1,81 @@
+import vectors { vec2, vec3 }
+
+import ../controls { Key }
+import ../helpers { Viewer, drawn_at, is_near, model, screen }
+
+// Faces the model's front, with the cursor over empty space.
+fn facing_front() -> Viewer {
+  var viewer = Viewer.new()
+  viewer.camera.look_from(:front)
+  viewer.send([:move(0, vec2(1.0, 1.0))])
+  viewer
+}
+
+test "each key flies its own way, by a share of the distance" {
+  (key, direction) = each(
+    (Key.forward, vec3(0.0, 0.0, -1.0)),
+    (Key.backward, vec3(0.0, 0.0, 1.0)),
+    (Key.left, vec3(-1.0, 0.0, 0.0)),
+    (Key.right, vec3(1.0, 0.0, 0.0)),
+    (Key.up, vec3(0.0, 1.0, 0.0)),
+    (Key.down, vec3(0.0, -1.0, 0.0)),
+  )
+
+  var viewer = facing_front()
+  before = viewer.camera
+  viewer.send([:key_down(key), :key_down(key), :tick(100ms), :tick(150ms)])
+  expect is_near(viewer.camera.eye(), before.eye() + direction * before.distance() / 4.0)
+  expect is_near(viewer.camera.pivot(), before.pivot() + direction * before.distance() / 4.0)
+}
+
+test "two keys are no faster than one" {
+  var viewer = facing_front()
+  before = viewer.camera
+  viewer.send([:key_down(:forward), :key_down(:left), :tick(1s)])
+  expect (viewer.camera.eye() - before.eye()).length().is_near(before.distance(), 1e-9)
+}
+
+test "flight stops when the key is let go or opposed" {
+  var viewer = facing_front()
+  before = viewer.camera
+  viewer.send([:key_down(:up), :key_down(:up)])
+  expect viewer.controls.is_flying()
+  viewer.send([each(:key_up(:up), :key_down(:down), :cancel), :tick(1s)])
+  expect viewer.camera == before and not viewer.controls.is_flying()
+}
+
+test "flight slows toward the surface under the cursor, and then passes through" {
+  var viewer = facing_front()
+  gap = viewer.camera.eye().z - model.high.z
+  viewer.send([:move(0, screen / 2.0), :key_down(:forward), :tick(500ms), :tick(500ms)])
+  expect (viewer.camera.eye().z - model.high.z).is_near(gap / 4.0, 1e-9)
+  for _ in 0..60 { viewer.send([:tick(100ms)]) }
+  expect model.contains_point(viewer.camera.eye())
+}
+
+test "backing away for an hour stays in range" {
+  var viewer = facing_front()
+  viewer.send([:move(0, screen / 2.0), :key_down(:backward)])
+  for _ in 0..3600 { viewer.send([:tick(1s)]) }
+  expect viewer.camera.eye().z < 3600.0 * 100.0 * viewer.camera.scene_size()
+}
+
+test "in a parallel view, flying forward zooms" {
+  var viewer = facing_front()
+  viewer.camera.set_projection(:parallel)
+  before = drawn_at(viewer.camera, model.high).xy() - screen / 2.0
+  viewer.send([:key_down(:forward), :tick(1s)])
+  expect viewer.draws(model.high, screen / 2.0 + before * 1.0.exp())
+}
+
+test "flying in the middle of a drag doesn't take its pivot away" {
+  var viewer = facing_front()
+  viewer.send([:press(0, screen / 2.0, :orbit), :move(0, vec2(420.0, 300.0))])
+  viewer.send([:key_down(:forward), :tick(100ms)])
+  expect viewer.draws(viewer.camera.pivot(), screen / 2.0)
+}
+
+test "time can't run backward" {
+  var viewer = facing_front()
+  expect viewer.send([:key_down(:up), :tick(0s - 1s)]) fails :bad_time
+}
