@@ -1,0 +1,100 @@
+// Plays generated sessions through the public module, and checks the rules wherever they end up.
+
+import orbit { Camera, Controls, Drag, Event, Key, Projection, Settings, Side, Style, Viewport }
+import vectors { Vec2, vec2, vec3 }
+
+import ../helpers { AnyBox, Number, drawn_at, is_near, model, screen, shows }
+
+type Finger = Int where 0 <= it <= 2
+data Spot { x: i16, y: i16 }
+
+fn Spot.pixel(self) -> Vec2<F64> { vec2(F64(@x), F64(@y)) }
+
+type Step =
+  | press(Finger, Spot, Drag)
+  | move(Finger, Spot)
+  | release(Finger)
+  | wheel(Spot, i8)
+  | fly(Key, milliseconds: u16)
+  | pivot(Number, Number, Number)
+  | look_from(Side)
+  | style(Style)
+  | projection(Projection)
+  | frame(AnyBox)
+
+data Session { camera: Camera, controls: Controls }
+
+fn Session.send(edit self, event: Event) {
+  scene = @camera.scene
+  @controls.handle(edit @camera, event, probe => probe.ray.intersect_bounds(scene))
+}
+
+fn Session.play(edit self, step: Step) {
+  match step {
+    :press(finger, spot, drag) => @send(:press(finger, spot.pixel(), drag))
+    :move(finger, spot) => @send(:move(finger, spot.pixel()))
+    :release(finger) => @send(:release(finger))
+    :wheel(spot, notches) => @send(:wheel(spot.pixel(), F64(notches)))
+    :fly(key, milliseconds) => {
+      @send(:key_down(key))
+      @send(:tick(Duration.from_ms(milliseconds)))
+      @send(:key_up(key))
+    }
+    :pivot(x, y, z) => @camera.set_pivot(vec3(x.value(), y.value(), z.value()))
+    :look_from(side) => @camera.look_from(side)
+    :style(style) => @camera.set_style(style)
+    :projection(projection) => @camera.set_projection(projection)
+    :frame(box) => @camera.frame(box.bounds())
+  }
+}
+
+fn has_finite_matrices(camera: Camera) -> Bool {
+  [camera.view_matrix(), camera.projection_matrix()].all(matrix => {
+    matrix.columns.all(column => column.all(x => x.is_finite()))
+  })
+}
+
+test "the rules hold after every step of a session" (
+  scene: AnyBox,
+  viewport: Viewport,
+  settings: Settings,
+  steps: List<Step>,
+) {
+  start = Camera.new(viewport, scene.bounds(), settings)
+  sky = if settings.up is :y { vec3(0.0, 1.0, 0.0) } else { vec3(0.0, 0.0, 1.0) }
+  var session = Session { camera: start, controls: Controls.new() }
+  for step in steps {
+    // A wild session can run out of room, but nothing else may refuse it.
+    session.play(step) catch :out_of_range {}
+
+    var camera = copy session.camera
+    expect has_finite_matrices(camera) and 0.0 < camera.clip().near < camera.clip().far
+    if camera.style() is :turntable {
+      expect camera.axes().x.dot(sky) == 0.0 and camera.axes().y.dot(sky) >= 0.0
+    }
+
+    expect is_near(camera.pose().turn.rotate(vec3(1.0, 0.0, 0.0)), camera.axes().x)
+    expect is_near(camera.pose().turn.rotate(vec3(0.0, 1.0, 0.0)), camera.axes().y)
+
+    camera.frame(scene.bounds())
+    expect shows(camera, scene.bounds())
+
+    camera.recall(start.save())
+    expect camera.view_matrix() == start.view_matrix()
+    expect camera.projection_matrix() == start.projection_matrix()
+  }
+}
+
+test "a long drag doesn't drift off its pivot" {
+  var session = Session { camera: Camera.new(screen, model), controls: Controls.new() }
+  session.camera.set_style(each(Style.all))
+  start = vec2(450.0, 260.0)
+  session.send(:press(0, start, :orbit))
+  distance = session.camera.distance()
+  for i in 0..20_000 {
+    session.send(:move(0, start + vec2((F64(i) / 7.0).sin(), (F64(i) / 11.0).sin()) * 400.0))
+  }
+
+  expect (drawn_at(session.camera, session.camera.pivot()).xy() - start).length() < 1e-6
+  expect session.camera.distance().is_near(distance, 1e-9)
+}
