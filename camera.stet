@@ -63,6 +63,10 @@ pub type Camera {
   pub readonly scene: Extent,
   settings: Settings,
 }
+  claim every pub method {
+    if fails { identical(self, old self) }
+  }
+  claim every pub method except [recall, set_style] { @style() == (old self).style() }
   claim every pub method except [resize, set_scene] { @has_surroundings_of(old self) }
 
 // Whether the cameras agree on all that a View leaves out.

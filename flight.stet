@@ -5,7 +5,6 @@ part of camera
 // Moves by `step`, whose x is right, y is up and z is backward. Its unit is the distance to the
 // pivot, which comes along. Unlike a zoom, flight passes through surfaces.
 pub fn Camera.fly(edit self, step: Vec3<F64>) fails Problem {
-  claim if fails { identical(self, old self) }
   claim identical(@view.orientation, old @view.orientation)
 
   // With no upper limit, backing away from a surface would speed up without end.

@@ -5,7 +5,6 @@ part of camera
 // Moves the camera, without turning it, to where it just sees all of `box`. The box's center
 // becomes the pivot, in the middle of the picture.
 pub fn Camera.frame(edit self, box: Bounds<F64>) fails Problem {
-  claim if fails { identical(self, old self) }
   claim identical(@view.orientation, old @view.orientation)
 
   framed = checked_box(box)

@@ -13,7 +13,7 @@ pub fn Camera.projection(self) -> Projection {
 
 // Changes the projection. All that's at the pivot's depth keeps its size and place in the picture.
 pub fn Camera.set_projection(edit self, projection: Projection) fails Problem {
-  claim if succeeds { @projection() == projection } else { identical(self, old self) }
+  claim if succeeds { @projection() == projection }
   claim if projection == :parallel { identical(@distance(), (old self).distance()) }
 
   match (@view.lens, projection) {

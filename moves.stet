@@ -6,7 +6,7 @@ part of camera
 pub fn Camera.set_pivot(edit self, point: Vec3<F64>) fails Problem {
   claim @has_picture_of(old self)
   claim fails == (Point.of(point) is none)
-  claim if succeeds { identical(@pivot(), point) } else { identical(self, old self) }
+  claim if succeeds { identical(@pivot(), point) }
 
   @view.pivot = checked_point(point)
 }
@@ -15,7 +15,6 @@ pub fn Camera.set_pivot(edit self, point: Vec3<F64>) fails Problem {
 // stays where it is, unless it's behind the camera.
 pub fn Camera.grab(edit self, pixel: Vec2<F64>, depth: F64?) fails Problem {
   claim @has_picture_of(old self)
-  claim if fails { identical(self, old self) }
 
   ray = @ray(pixel)
   if depth is some(surface) {
@@ -51,16 +50,12 @@ fn Camera.pivot_depth(self) -> F64? {
 // Turns the model about the pivot, so that its near side goes `right` and `down` by so many
 // degrees. The pivot stays at the same place in the picture.
 pub fn Camera.orbit(edit self, right: F64, down: F64) fails Problem {
-  claim if fails { identical(self, old self) }
-  claim @style() == (old self).style()
-
   @swing(@view.pivot, @view.orientation.turned(checked_angle(right), checked_angle(down)))
 }
 
 // Turns the picture `clockwise` about `pixel`, by so many degrees. A turntable stays as it is.
 pub fn Camera.twist(edit self, pixel: Vec2<F64>, clockwise: F64) fails Problem {
-  claim if fails or (old self).style() == :turntable { identical(self, old self) }
-  claim @style() == (old self).style()
+  claim if (old self).style() == :turntable { identical(self, old self) }
 
   sideways = @across_picture(checked_pixel(pixel) - @viewport / 2.0) * @distance()
   orientation = @view.orientation.twisted(checked_angle(clockwise))
@@ -69,15 +64,12 @@ pub fn Camera.twist(edit self, pixel: Vec2<F64>, clockwise: F64) fails Problem {
 
 // Swings about the pivot to a standard view. To center the model too, frame it afterward.
 pub fn Camera.look_from(edit self, side: Side) fails Problem {
-  claim if fails { identical(self, old self) }
-  claim @style() == (old self).style()
-
   @swing(@view.pivot, Orientation.of_side(side, @style(), @view.up))
 }
 
 // Changing to a turntable rolls the picture about the pivot until it's level and upright.
 pub fn Camera.set_style(edit self, style: Style) fails Problem {
-  claim if succeeds { @style() == style } else { identical(self, old self) }
+  claim if succeeds { @style() == style }
 
   if style != @style() {
     @swing(@view.pivot, @view.orientation.in_style(style, @view.up))
@@ -93,8 +85,6 @@ fn Camera.swing(edit self, center: Vec3<F64>, orientation: Orientation) fails Pr
 
 // Slides the picture, so that the pivot moves by exactly `pixels` on the screen.
 pub fn Camera.pan(edit self, pixels: Vec2<F64>) fails Problem {
-  claim if fails { identical(self, old self) }
-
   step = @across_picture(checked_pixel(pixels)) * @distance()
   @view.position = checked_point(@view.position - step)
 }

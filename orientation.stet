@@ -65,6 +65,11 @@ pub fn Orientation.style(self) -> Style {
 
 // Returns the camera's axes in the world: x is to its right, y is its up and z is behind it.
 pub fn Orientation.axes(self, up: Up) -> Mat3<F64> {
+  // A turntable is level and upright. This rests on the sign of a cosine, which the prover lacks.
+  tested claim if self is :turntable(_, _) {
+    up.from_world(result.x).y == 0.0 and up.from_world(result.y).y >= 0.0
+  }
+
   match self {
     :turntable(yaw, pitch) => {
       around = space.direction_from_degrees(yaw)

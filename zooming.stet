@@ -5,7 +5,6 @@ part of camera
 // Makes what's under `pixel` look `factor` times as large, and keeps it under that pixel. `depth`
 // is that surface's, which becomes the pivot. Over empty space it's none, and the pivot's is used.
 pub fn Camera.zoom(edit self, pixel: Vec2<F64>, depth: F64?, factor: F64) fails Problem {
-  claim if fails { identical(self, old self) }
   claim identical(@view.orientation, old @view.orientation)
 
   var next = self
