@@ -3,7 +3,6 @@
 
 part flight, framing, lens, moves, picking, picture, zooming
 
-import arrays
 import json { Json }
 import vectors { Vec2, Vec3, vec3 }
 import extra/space { Bounds, Mat3, Mat4, Pose }

@@ -32,7 +32,7 @@ pub fn Camera.view_matrix(self) -> Mat4<F64> {
 // Returns the matrix from the camera's coordinates to clip space.
 pub fn Camera.projection_matrix(self, range: DepthRange = :zero_to_one) -> Mat4<F64> {
   clip = @clip()
-  matrix = match @view.lens {
+  var matrix = match @view.lens {
     :perspective => {
       aspect = @viewport.x / @viewport.y
       Mat4.perspective(@view.field_of_view.to_radians(), aspect, clip.near, clip.far)
@@ -43,12 +43,11 @@ pub fn Camera.projection_matrix(self, range: DepthRange = :zero_to_one) -> Mat4<
     }
   }
 
-  match range {
-    :zero_to_one => matrix
-    :minus_one_to_one => Mat4 {
-      columns: arrays.map(matrix.columns, c => [c[0], c[1], 2.0 * c[2] - c[3], c[3]]),
-    }
+  if range is :minus_one_to_one {
+    for edit column in matrix.columns { column[2] = 2.0 * column[2] - column[3] }
   }
+
+  matrix
 }
 
 // Returns planes that hug the scene, so that a depth buffer's precision is spent on it.
