@@ -17,3 +17,24 @@
 5. Recalling a saved view restores it exactly.
 6. Switching between perspective and parallel doesn't change the subject's apparent size.
 7. Bad input never spoils the camera: it's refused, and nothing changes.
+
+## Other rules
+- Pressing, zooming or flying with the pointer over a surface makes that point the pivot. Over empty
+  space the pivot stays, unless it's behind a perspective camera, and its depth stands in for the
+  surface's. Flight carries the pivot along, and doesn't choose a new one during a drag.
+- A zoom stops at the clearance, which by default is 1/10,000 of the scene's diagonal, and backs
+  away to 100 diagonals. The clearance is never under a billionth of the largest coordinate.
+- A new camera is a perspective turntable that frames the scene from the isometric side.
+- The front is seen from +z if y is up, and from -y if z is up. The right side is seen from +x.
+- Framing keeps the orientation, and centers the box. A box smaller than the clearance isn't
+  enlarged to fill the picture.
+- A standard view swings about the pivot, and doesn't frame anything.
+- A turntable can look straight down or up. It ignores a twist. Changing to it levels the picture.
+- A parallel view shows the scene's whole depth, so it can't be inside a building. Flying forward
+  in one zooms.
+- Resizing keeps what the picture's height shows, so a narrower window may crop a framed box.
+- A saved view has the pivot, style, projection, up axis and field of view, and not the viewport,
+  the scene or the other settings.
+- Only the first two fingers pinch. A second press of the same pointer replaces its drag.
+- Boxes must be within 1e18 of the origin and the camera within 1e30, and a viewport's sides are 1
+  to 1e6 pixels, so that no arithmetic overflows.
