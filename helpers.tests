@@ -39,22 +39,33 @@ pub fn shows(camera: Camera, box: Bounds<F64>) -> Bool {
   })
 }
 
-// An app that shows `model` as a solid box.
+// An app that shows its scene as a solid box.
 pub data Viewer { camera: Camera, controls: Controls }
 
 pub fn Viewer.new() -> Viewer {
   Viewer { camera: Camera.new(screen, model), controls: Controls.new() }
 }
 
+// Frames a cube from the front, with the cursor over empty space. The eye is at (0, 0, 3.6825).
+pub fn Viewer.of_cube() -> Viewer {
+  cube = Bounds { low: vec3(-1.0, -1.0, -1.0), high: vec3(1.0, 1.0, 1.0) }
+  var viewer = Viewer { camera: Camera.new(screen, cube), controls: Controls.new() }
+  viewer.camera.look_from(:front)
+  viewer.camera.frame(cube)
+  viewer.send([:move(0, vec2(5.0, 5.0))])
+  viewer
+}
+
 pub fn Viewer.send(edit self, events: [Event]) {
+  scene = @camera.scene
   for event in events {
-    @controls.handle(edit @camera, event, probe => probe.ray.intersect_bounds(model))
+    @controls.handle(edit @camera, event, probe => probe.ray.intersect_bounds(scene))
   }
 }
 
 pub fn Viewer.surface_at(self, pixel: Vec2<F64>) -> Vec3<F64> {
   ray = @camera.ray(pixel)
-  ray.at(ray.intersect_bounds(model) else panic("the pixel is over the model"))
+  ray.at(ray.intersect_bounds(@camera.scene) else panic("the pixel is over the model"))
 }
 
 pub fn Viewer.draws(self, point: Vec3<F64>, pixel: Vec2<F64>) -> Bool {

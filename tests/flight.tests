@@ -1,4 +1,4 @@
-import vectors { vec2, vec3 }
+import vectors { Vec3, vec2, vec3 }
 
 import ../controls { Key }
 import ../helpers { Viewer, drawn_at, is_near, model, screen }
@@ -73,6 +73,52 @@ test "flying in the middle of a drag doesn't take its pivot away" {
   viewer.send([:press(0, screen / 2.0, :orbit), :move(0, vec2(420.0, 300.0))])
   viewer.send([:key_down(:forward), :tick(100ms)])
   expect viewer.draws(viewer.camera.pivot(), screen / 2.0)
+}
+
+fn backed_away_from_cube() -> Viewer {
+  var viewer = Viewer.of_cube()
+  viewer.send([:key_down(:backward), :tick(1s), :tick(1s), :key_up(:backward)])
+  viewer
+}
+
+test "after a flight, a switch to parallel keeps the model's size" {
+  var viewer = backed_away_from_cube()
+  side = vec3(1.0, 0.0, 0.0)
+  before = viewer.camera
+  viewer.camera.set_projection(:parallel)
+  expect viewer.draws(side, drawn_at(before, side).xy())
+  expect (drawn_at(before, side).xy() - vec2(449.17, 300.0)).length() < 0.01
+  expect is_near(before.eye(), vec3(0.0, 0.0, 14.7298), 1e-4) and before.pivot() == Vec3.zero()
+}
+
+test "after a flight, a drag on the background turns the model where it stands" {
+  var viewer = backed_away_from_cube()
+  viewer.send([:press(0, vec2(100.0, 100.0), :orbit), :move(0, vec2(250.0, 100.0))])
+  expect viewer.draws(Vec3.zero(), screen / 2.0)
+  expect is_near(viewer.camera.eye(), vec3(-10.4156, 0.0, 10.4156), 1e-4)
+}
+
+test "flying at a surface leaves the pivot on it" {
+  var viewer = Viewer.of_cube()
+  viewer.send([:move(0, screen / 2.0), :key_down(:forward), :tick(500ms)])
+  expect is_near(viewer.camera.eye(), vec3(0.0, 0.0, 2.3412), 1e-4)
+  expect is_near(viewer.camera.pivot(), vec3(0.0, 0.0, 1.0))
+}
+
+test "flying over empty space keeps a pivot that's behind the camera" {
+  var viewer = Viewer.of_cube()
+  viewer.camera.set_pivot(vec3(0.0, 0.0, 20.0))
+  viewer.send([:key_down(:forward), :tick(100ms)])
+  expect is_near(viewer.camera.eye(), vec3(0.0, 0.0, 2.0507), 1e-4)
+  expect viewer.camera.pivot() == vec3(0.0, 0.0, 20.0)
+}
+
+test "flying across a parallel view leaves the pivot on the model" {
+  var viewer = Viewer.of_cube()
+  viewer.camera.set_projection(:parallel)
+  viewer.send([:key_down(:right), :tick(100ms)])
+  expect (drawn_at(viewer.camera, Vec3.zero()).xy() - vec2(327.57, 300.0)).length() < 0.01
+  expect viewer.camera.pivot() == Vec3.zero()
 }
 
 test "time can't run backward" {
