@@ -67,6 +67,9 @@ pub type Camera {
   }
   claim every pub method except [recall, set_style] { @style() == (old self).style() }
   claim every pub method except [resize, set_scene] { @has_surroundings_of(old self) }
+  claim every pub method except [frame, grab, recall, set_pivot, zoom] {
+    identical(@pivot(), (old self).pivot())
+  }
 
 // Whether the cameras agree on all that a View leaves out.
 spec fn Camera.has_surroundings_of(self, other: Camera) -> Bool {

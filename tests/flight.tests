@@ -1,5 +1,6 @@
 import vectors { Vec3, vec2, vec3 }
 
+import ../camera { Projection }
 import ../controls { Key }
 import ../helpers { Viewer, drawn_at, is_near, model, screen }
 
@@ -119,6 +120,26 @@ test "flying across a parallel view leaves the pivot on the model" {
   viewer.send([:key_down(:right), :tick(100ms)])
   expect (drawn_at(viewer.camera, Vec3.zero()).xy() - vec2(327.57, 300.0)).length() < 0.01
   expect viewer.camera.pivot() == Vec3.zero()
+}
+
+// One tick of flight, with the cursor so many pixels from the picture's center.
+data Leg { key: Key, milliseconds: u8, x: i8, y: i8 }
+
+test "a flight's pivot is the last surface that was under the cursor" (
+  projection: Projection,
+  legs: List<Leg>,
+) {
+  var viewer = backed_away_from_cube(), pivot = viewer.camera.pivot()
+  viewer.camera.set_projection(projection)
+  for leg in legs {
+    cursor = screen / 2.0 + vec2(F64(leg.x), F64(leg.y))
+    ray = viewer.camera.ray(cursor)
+    if ray.intersect_bounds(viewer.camera.scene) is some(depth) { pivot = ray.at(depth) }
+
+    elapsed = Duration.from_ms(leg.milliseconds)
+    viewer.send([:move(0, cursor), :key_down(leg.key), :tick(elapsed), :key_up(leg.key)])
+    expect viewer.camera.pivot() == pivot
+  }
 }
 
 test "time can't run backward" {
