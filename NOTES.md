@@ -1,27 +1,22 @@
 # Notes
 
-## Open questions
-- SPEC.md doesn't say where the clip planes go, but a framed box is only visible if it's between
-  them. So the caller also gives the camera a box around the whole scene. Is that one extra input
-  acceptable?
-- "The subject", whose size a switch of projection keeps, is taken to be the pivot. Things nearer or
-  farther than it have to change size.
-- Only zooming is said to stop short of a surface. Flight passes through, so that a user can get
-  inside a building. Should it stop too?
-
 ## Rules that must always hold
 1. Choosing a new pivot never shifts the picture.
 2. A turntable never flips over a pole.
 3. Zooming slows near a surface, and stops short of it.
 4. Framing a box leaves all eight of its corners visible.
 5. Recalling a saved view restores it exactly.
-6. Switching between perspective and parallel doesn't change the subject's apparent size.
+6. Switching between perspective and parallel doesn't change the subject's apparent size. The
+   subject is the pivot.
 7. Bad input never spoils the camera: it's refused, and nothing changes.
+8. Flying over empty space never moves the pivot.
 
 ## Other rules
-- Pressing, zooming or flying with the pointer over a surface makes that point the pivot. Over empty
-  space the pivot stays, unless it's behind a perspective camera, and its depth stands in for the
-  surface's. Flight carries the pivot along, and doesn't choose a new one during a drag.
+- Pressing or zooming with the pointer over a surface makes that point the pivot. Over empty space
+  the pivot stays, unless it's behind a perspective camera, and its depth stands in for the
+  surface's.
+- Flight leaves the pivot where it is in the world, even behind the camera. With the cursor over a
+  surface and no drag going on, that point becomes the pivot. Flight passes through surfaces.
 - A zoom stops at the clearance, which by default is 1/10,000 of the scene's diagonal, and backs
   away to 100 diagonals. The clearance is never under a billionth of the largest coordinate.
 - A new camera is a perspective turntable that frames the scene from the isometric side.

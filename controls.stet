@@ -150,10 +150,11 @@ fn Controls.fly(self, edit camera: Camera, elapsed: Duration, depth_at: fn(Probe
   if elapsed < 0s { fail Problem.bad_time }
   heading = @heading() else return
 
-  // A drag keeps the pivot that it began with.
+  // A drag keeps the pivot that it began with. Empty space isn't grabbed, since that would move a
+  // pivot that's behind the camera.
   if @contacts.is_empty() {
     cursor = @cursor else { camera.viewport / 2.0 }
-    camera.grab(cursor, depth_under(camera, cursor, depth_at))
+    if depth_under(camera, cursor, depth_at) is some(depth) { camera.grab(cursor, depth) }
   }
 
   camera.fly(heading * (@speeds.flight * elapsed.float_seconds()))

@@ -3,7 +3,7 @@
 part of camera
 
 // Moves by `step`, whose x is right, y is up and z is backward. Its unit is the distance to the
-// pivot, which comes along. Unlike a zoom, flight passes through surfaces.
+// pivot, which stays where it is. Unlike a zoom, flight passes through surfaces.
 pub fn Camera.fly(edit self, step: Vec3<F64>) fails Problem {
   claim identical(@view.orientation, old @view.orientation)
 
@@ -13,11 +13,11 @@ pub fn Camera.fly(edit self, step: Vec3<F64>) fails Problem {
   match @view.lens {
     :perspective => {
       forward_unit = max(unit, @settings.shortest_stride * @scene_size())
-      next.carry(step * vec3(unit, unit, forward_unit))
+      next.shift(step * vec3(unit, unit, forward_unit))
     }
     // Moving forward wouldn't change a parallel picture, so it zooms.
     :parallel(_) => {
-      next.carry(step * vec3(unit, unit, 0.0))
+      next.shift(step * vec3(unit, unit, 0.0))
       next.zoom(@viewport / 2.0, none, (-step.z).exp())
     }
   }
@@ -25,9 +25,7 @@ pub fn Camera.fly(edit self, step: Vec3<F64>) fails Problem {
   self = next
 }
 
-// Moves the camera and its pivot together, by an offset in the camera's coordinates.
-fn Camera.carry(edit self, offset: Vec3<F64>) fails Problem {
-  shift = @axes().apply(offset)
-  position = checked_point(@view.position + shift)
-  @view = View { ..@view, position, pivot: checked_point(@view.pivot + shift) }
+// Moves the camera by an offset in its own coordinates.
+fn Camera.shift(edit self, offset: Vec3<F64>) fails Problem {
+  @view.position = checked_point(@view.position + @axes().apply(offset))
 }

@@ -23,10 +23,13 @@ test "each key flies its own way, by a share of the distance" {
   )
 
   var viewer = facing_front()
-  before = viewer.camera
-  viewer.send([:key_down(key), :key_down(key), :tick(100ms), :tick(150ms)])
-  expect is_near(viewer.camera.eye(), before.eye() + direction * before.distance() / 4.0)
-  expect is_near(viewer.camera.pivot(), before.pivot() + direction * before.distance() / 4.0)
+  viewer.send([:key_down(key), :key_down(key)])
+  for (elapsed, share) in [(100ms, 0.1), (150ms, 0.15)] {
+    before = viewer.camera
+    viewer.send([:tick(elapsed)])
+    expect is_near(viewer.camera.eye(), before.eye() + direction * before.distance() * share)
+    expect viewer.camera.pivot() == before.pivot()
+  }
 }
 
 test "two keys are no faster than one" {
@@ -72,8 +75,9 @@ test "in a parallel view, flying forward zooms" {
 test "flying in the middle of a drag doesn't take its pivot away" {
   var viewer = facing_front()
   viewer.send([:press(0, screen / 2.0, :orbit), :move(0, vec2(420.0, 300.0))])
+  pivot = viewer.camera.pivot()
   viewer.send([:key_down(:forward), :tick(100ms)])
-  expect viewer.draws(viewer.camera.pivot(), screen / 2.0)
+  expect viewer.camera.pivot() == pivot and viewer.draws(pivot, screen / 2.0)
 }
 
 fn backed_away_from_cube() -> Viewer {
