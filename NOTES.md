@@ -17,6 +17,10 @@
   surface's.
 - Flight leaves the pivot where it is in the world, even behind the camera. With the cursor over a
   surface and no drag going on, that point becomes the pivot. Flight passes through surfaces.
+- In perspective, flight's speed is scaled to the straight-line distance from the eye to the pivot.
+  By default that counts as at most 100 diagonals of the scene, and forward or backward as at least
+  1/100 of one. For a pivot that's behind the camera or too near to be drawn, it's at least the
+  clearance. In a parallel view, the speed follows the picture's scale.
 - A zoom stops at the clearance, which by default is 1/10,000 of the scene's diagonal, and backs
   away to 100 diagonals. The clearance is never under a billionth of the largest coordinate.
 - A new camera is a perspective turntable that frames the scene from the isometric side.

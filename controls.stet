@@ -43,7 +43,7 @@ pub data Speeds {
   drag_zoom: ZoomSpeed = 20.0,
   wheel_zoom: ZoomSpeed = 1.2,
 
-  // How many times in a second flight covers the distance to what's under the cursor.
+  // How many times in a second flight covers the distance to the pivot.
   flight: FlightSpeed = 1.0,
 }
 

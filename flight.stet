@@ -8,7 +8,7 @@ pub fn Camera.fly(edit self, step: Vec3<F64>) fails Problem {
   claim identical(@view.orientation, old @view.orientation)
 
   // With no upper limit, backing away from a surface would speed up without end.
-  unit = min(@distance(), @farthest())
+  unit = min(@flight_distance(), @farthest())
   var next = self
   match @view.lens {
     :perspective => {
@@ -23,6 +23,15 @@ pub fn Camera.fly(edit self, step: Vec3<F64>) fails Problem {
   }
 
   self = next
+}
+
+// In perspective this is the straight line to the pivot, since the pivot's depth falls to 0 as the
+// camera passes it. It's never under `distance`, so the camera can leave a pivot that's at the eye.
+fn Camera.flight_distance(self) -> F64 {
+  match @view.lens {
+    :perspective => max((@view.position - @view.pivot).length(), @distance())
+    :parallel(distance) => distance
+  }
 }
 
 // Moves the camera by an offset in its own coordinates.

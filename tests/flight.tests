@@ -26,8 +26,9 @@ test "each key flies its own way, by a share of the distance" {
   viewer.send([:key_down(key), :key_down(key)])
   for (elapsed, share) in [(100ms, 0.1), (150ms, 0.15)] {
     before = viewer.camera
+    distance = (before.eye() - before.pivot()).length()
     viewer.send([:tick(elapsed)])
-    expect is_near(viewer.camera.eye(), before.eye() + direction * before.distance() * share)
+    expect is_near(viewer.camera.eye(), before.eye() + direction * distance * share)
     expect viewer.camera.pivot() == before.pivot()
   }
 }
@@ -55,6 +56,44 @@ test "flight slows toward the surface under the cursor, and then passes through"
   expect (viewer.camera.eye().z - model.high.z).is_near(gap / 4.0, 1e-9)
   for _ in 0..60 { viewer.send([:tick(100ms)]) }
   expect model.contains_point(viewer.camera.eye())
+}
+
+test "flight's speed is scaled to the straight line to the pivot" {
+  var viewer = Viewer.of_cube()
+  eye = viewer.camera.eye()
+  pivot = eye + each(vec3(3.0, 0.0, -4.0), vec3(3.0, 4.0, 0.0), vec3(0.0, 3.0, 4.0))
+  viewer.camera.set_pivot(pivot)
+  viewer.send([:key_down(:forward), :tick(100ms)])
+  expect is_near(viewer.camera.eye(), eye - vec3(0.0, 0.0, 0.5)) and viewer.camera.pivot() == pivot
+}
+
+test "flying past the side of a model doesn't stall" {
+  var viewer = Viewer.of_cube()
+  viewer.send([:key_down(:right), :tick(1s), :key_up(:right), :key_down(:forward)])
+  for _ in 0..50 { viewer.send([:tick(20ms)]) }
+  expect viewer.camera.eye().z < 0.0
+}
+
+test "flight has a slowest and a fastest speed" {
+  var camera = Viewer.of_cube().camera
+  eye = camera.eye()
+  diagonal = camera.scene_size()
+
+  // These are in diagonals: how far ahead the pivot is, and how far a step of 1 then goes.
+  (ahead, sideways, backward) =
+    each((0.0, 1e-4, 0.01), (0.6e-4, 0.6e-4, 0.01), (1e6, 100.0, 100.0), (-1e6, 100.0, 100.0))
+
+  camera.set_pivot(eye - vec3(0.0, 0.0, ahead * diagonal))
+  camera.fly(vec3(1.0, 0.0, 1.0))
+  expect is_near(camera.eye(), eye + vec3(sideways, 0.0, backward) * diagonal)
+}
+
+test "in a parallel view, flight's speed doesn't depend on the pivot" {
+  var camera = Viewer.of_cube().camera
+  camera.set_projection(:parallel)
+  camera.set_pivot(vec3(30.0, 0.0, -40.0))
+  camera.fly(vec3(1.0, 0.0, 0.0))
+  expect camera.eye().x.is_near(3.6825, 1e-4)
 }
 
 test "backing away for an hour stays in range" {
