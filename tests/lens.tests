@@ -1,7 +1,7 @@
-import vectors { vec2 }
+import vectors { vec2, vec3 }
 
 import ../camera { Camera, Projection, Settings }
-import ../helpers { corners_of, drawn_at, is_near, model, screen, shows }
+import ../helpers { Viewer, corners_of, drawn_at, is_near, model, screen, shows }
 
 const cursor = vec2(450.0, 260.0)
 
@@ -29,6 +29,15 @@ test "switching there and back leaves the camera as it was" {
   var camera = parallel_camera()
   camera.set_projection(:perspective)
   expect camera == Camera.new(screen, model)
+}
+
+test "switching there and back with the pivot behind the camera leaves the eye" {
+  var camera = Viewer.of_cube().camera
+  camera.set_pivot(vec3(0.0, 0.0, 20.0))
+  camera.set_projection(:parallel)
+  camera.set_projection(:perspective)
+  expect is_near(camera.eye(), vec3(0.0, 0.0, 3.6825), 1e-4)
+  expect is_near(camera.pivot(), vec3(0.0, 0.0, -12.6351), 1e-4)
 }
 
 test "a pivot behind the camera still gives a parallel view a scale" {
