@@ -25,7 +25,7 @@ pub fn Camera.grab(edit self, pixel: Vec2<F64>, depth: F64?) fails Problem {
 }
 
 // Whether a renderer is given the very same numbers by both cameras.
-spec fn Camera.has_picture_of(self, other: Camera) -> Bool {
+internal spec fn Camera.has_picture_of(self, other: Camera) -> Bool {
   identical(@view_matrix(), other.view_matrix())
     and identical(@viewport, other.viewport)
     and every range: DepthRange {

@@ -9,3 +9,13 @@ pub fn fly_over_empty_space(edit controls: Controls, edit camera: Camera, elapse
 
   controls.handle(edit camera, :tick(elapsed), _ => none)
 }
+
+// Switching to parallel and straight back leaves the picture as it was, wherever the pivot is.
+pub fn switch_to_parallel_and_back(edit camera: Camera) {
+  require camera.projection() == :perspective
+
+  claim camera.has_picture_of(old camera)
+
+  camera.set_projection(:parallel)
+  camera.set_projection(:perspective)
+}

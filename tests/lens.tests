@@ -1,7 +1,7 @@
 import vectors { vec2, vec3 }
 
 import ../camera { Camera, Projection, Settings }
-import ../helpers { Viewer, corners_of, drawn_at, is_near, model, screen, shows }
+import ../helpers { AnyBox, Number, Viewer, corners_of, drawn_at, is_near, model, screen, shows }
 
 const cursor = vec2(450.0, 260.0)
 
@@ -38,6 +38,22 @@ test "switching there and back with the pivot behind the camera leaves the eye" 
   camera.set_projection(:perspective)
   expect is_near(camera.eye(), vec3(0.0, 0.0, 3.6825), 1e-4)
   expect is_near(camera.pivot(), vec3(0.0, 0.0, -12.6351), 1e-4)
+}
+
+test "switching there and back leaves the picture, wherever the pivot is" (
+  scene: AnyBox,
+  settings: Settings,
+  turn: (i16, i16),
+  offset: [Number; 3],
+) {
+  var camera = Camera.new(screen, scene.bounds(), settings)
+  camera.orbit(F64(turn.0), F64(turn.1))
+  camera.set_pivot(camera.eye() + vec3(offset[0].value(), offset[1].value(), offset[2].value()))
+  before = camera
+  camera.set_projection(:parallel)
+  camera.set_projection(:perspective)
+  expect camera.view_matrix() == before.view_matrix()
+  expect camera.projection_matrix() == before.projection_matrix()
 }
 
 test "a pivot behind the camera still gives a parallel view a scale" {
