@@ -7,9 +7,11 @@
 4. Framing a box leaves all eight of its corners visible.
 5. Recalling a saved view restores it exactly.
 6. Switching between perspective and parallel doesn't change the subject's apparent size. The
-   subject is the pivot.
+   subject is the pivot. README.md gives the limit, for a pivot that can't be drawn.
 7. Bad input never spoils the camera: it's refused, and nothing changes.
 8. Flying over empty space never moves the pivot.
+9. Switching to parallel and straight back leaves the picture as it was, but for rounding, wherever
+   the pivot is.
 
 ## Other rules
 - Pressing or zooming with the pointer over a surface makes that point the pivot. Over empty space
@@ -36,4 +38,5 @@
   the scene or the other settings.
 - Only the first two fingers pinch. A second press of the same pointer replaces its drag.
 - Boxes must be within 1e18 of the origin and the camera within 1e30, and a viewport's sides are 1
-  to 1e6 pixels, so that no arithmetic overflows.
+  to 1e6 pixels, so that no arithmetic overflows. A switch to parallel is refused if putting the
+  pivot straight ahead would take it beyond 1e30.

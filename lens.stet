@@ -12,18 +12,40 @@ pub fn Camera.projection(self) -> Projection {
 }
 
 // Changes the projection. All that's at the pivot's depth keeps its size and place in the picture.
+// A pivot that's behind a perspective camera, or too near to be drawn, has no size to keep. So a
+// switch to parallel first puts it straight ahead, as far away as it was, or at the clearance if
+// that's farther.
 pub fn Camera.set_projection(edit self, projection: Projection) fails Problem {
   claim if succeeds { @projection() == projection }
   claim if projection == :parallel { identical(@distance(), (old self).distance()) }
 
+  spec is_pivot_replaced = (old self).projection() == :perspective
+    and projection == :parallel
+    and (old self).pivot_depth() is none
+
+  claim if not is_pivot_replaced { identical(@pivot(), (old self).pivot()) }
+
   match (@view.lens, projection) {
-    (:perspective, :parallel) => @view.lens = :parallel(checked_distance(@distance()))
+    (:perspective, :parallel) => {
+      distance = checked_distance(@distance())
+      if @pivot_depth() is none { @view.pivot = checked_point(@straight_ahead(distance)) }
+      @view.lens = :parallel(distance)
+    }
     (:parallel(distance), :perspective) => {
       back = @axes().z
       depth = (@view.position - @view.pivot).dot(back)
-      position = checked_point(@view.position + back * (distance - depth))
-      @view = View { ..@view, position, lens: :perspective }
+
+      // The depth of a pivot that was put straight ahead is off by its rounding. For one that's
+      // far away, making up that difference would be a jump.
+      is_in_place = depth == distance or @view.pivot == @straight_ahead(distance)
+      if not is_in_place {
+        @view.position = checked_point(@view.position + back * (distance - depth))
+      }
+
+      @view.lens = :perspective
     }
     (:perspective, :perspective) | (:parallel(_), :parallel) => {}
   }
 }
+
+fn Camera.straight_ahead(self, distance: F64) -> Vec3<F64> { @view.position - @axes().z * distance }

@@ -63,6 +63,33 @@ test "a pivot behind the camera still gives a parallel view a scale" {
   expect camera.distance() >= camera.clearance()
 }
 
+test "a switch to parallel puts a pivot that can't be drawn straight ahead" {
+  var camera = Camera.new(screen, model)
+  (eye, axes, clearance) = (camera.eye(), camera.axes(), camera.clearance())
+
+  // These are in the camera's coordinates. The last two are far enough ahead to stay.
+  (before, after) = each(
+    (vec3(3.0, 0.0, 4.0), vec3(0.0, 0.0, -5.0)),
+    (vec3(3.0, 4.0, 0.0), vec3(0.0, 0.0, -5.0)),
+    (vec3(0.0, 0.0, 0.0), vec3(0.0, 0.0, -clearance)),
+    (vec3(0.0, 0.0, -0.4 * clearance), vec3(0.0, 0.0, -clearance)),
+    (vec3(0.0, 0.0, -0.6 * clearance), vec3(0.0, 0.0, -0.6 * clearance)),
+    (vec3(30.0, 0.0, -4.0), vec3(30.0, 0.0, -4.0)),
+  )
+
+  camera.set_pivot(eye + axes.apply(before))
+  camera.set_projection(:parallel)
+  expect is_near(camera.pivot(), eye + axes.apply(after))
+}
+
+test "a switch that would put the pivot out of range is refused" {
+  var camera = Viewer.of_cube().camera
+  camera.set_pivot(vec3(1e30, 1e30, 1e30))
+  before = camera
+  expect camera.set_projection(:parallel) fails :out_of_range
+  expect camera == before
+}
+
 test "a new pivot doesn't rescale a parallel view" {
   var camera = parallel_camera()
   before = drawn_at(camera, model.low)
