@@ -42,6 +42,21 @@ test "the wheel and an upward drag approach the point under the pointer" {
   expect viewer.draws(point, cursor)
 }
 
+test "a zoom drag approaches the surface where it began, wherever the pointer goes" {
+  var viewer = Viewer.new()
+  point = viewer.surface_at(cursor)
+  viewer.send([:press(0, cursor, :zoom)])
+
+  // The pointer crosses other parts of the model, and then leaves the viewport.
+  for i in 1..=40 {
+    viewer.send([:move(0, cursor + vec2(-30.0, -60.0) * F64(i))])
+    expect is_near(viewer.camera.pivot(), point) and viewer.draws(point, cursor)
+    expect not model.contains_point(viewer.camera.eye())
+  }
+
+  expect viewer.camera.distance().is_near(viewer.camera.clearance(), 1e-9)
+}
+
 test "a pointer that isn't held moves nothing" {
   var viewer = Viewer.new()
   viewer.send([:press(0, cursor, :orbit), if each(true, false) { :release(0) } else { :cancel }])

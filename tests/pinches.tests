@@ -1,6 +1,7 @@
 import vectors { Vec2, vec2 }
 
 import ../camera { Projection }
+import ../controls { Event }
 import ../helpers { Viewer, is_near, model, screen }
 import ../orientation { Style }
 
@@ -38,6 +39,33 @@ test "on a turntable, a pinch zooms and pans but doesn't twist" {
   expect viewer.camera.axes() == axes
 }
 
+test "a pinch stops short of the surface between the fingers, and not of the old pivot" {
+  var viewer = pinching(each(Style.all))
+  middle = (thumb + finger) / 2.0
+  between = viewer.surface_at(middle)
+  viewer.camera.set_pivot(model.low)
+  viewer.send([:move(2, thumb + (finger - thumb) * 1e5)])
+  expect is_near(viewer.camera.pivot(), between)
+  expect viewer.camera.distance().is_near(viewer.camera.clearance(), 1e-9)
+  expect viewer.camera.eye().z > model.high.z
+}
+
+test "fingers that meet drag the surface between them, and not the old pivot" {
+  var viewer = pinching(each(Style.all))
+  between = viewer.surface_at((thumb + finger) / 2.0)
+  viewer.camera.set_pivot(model.low)
+  viewer.send([:move(1, finger)])
+  expect viewer.draws(between, finger)
+}
+
+test "fingers that are a pixel apart still zoom" {
+  var viewer = pinching(:free)
+  viewer.send([:press(2, thumb + vec2(1.0, 0.0), :orbit)])
+  under_finger = viewer.surface_at(thumb + vec2(1.0, 0.0))
+  viewer.send([:move(2, thumb + vec2(3.0, 0.0))])
+  expect viewer.draws(under_finger, thumb + vec2(3.0, 0.0))
+}
+
 test "fingers that meet and part only pan" {
   var viewer = pinching(each(Style.all))
   between = viewer.surface_at((thumb + finger) / 2.0)
@@ -54,6 +82,22 @@ test "a third finger waits its turn, and lifting a finger causes no jump" {
   expect viewer.camera == before
   viewer.send([:move(3, screen)])
   expect is_near(viewer.camera.eye(), before.eye())
+}
+
+test "a third finger takes no part in the pinch of the first two" {
+  var two = pinching(:free), three = copy two
+  three.send([:press(3, screen, :pan)])
+  moves: List<Event> = [:move(1, vec2(300.0, 250.0)), :move(2, vec2(500.0, 400.0))]
+  two.send(moves)
+  three.send(moves)
+  expect three.camera == two.camera
+}
+
+test "the finger that's left goes on with its own drag" {
+  var viewer = pinching(:turntable), expected = copy viewer.camera
+  expected.orbit(30.0, 0.0)
+  viewer.send([:release(1), :move(2, finger + vec2(100.0, 0.0))])
+  expect is_near(viewer.camera.eye(), expected.eye())
 }
 
 test "a trackpad's pinch stops short of the surface" {

@@ -1,0 +1,58 @@
+// What each event asks the caller about depth.
+
+import vectors { Vec2, vec2 }
+
+import ../camera { Projection }
+import ../controls { Event, Probe }
+import ../helpers { Viewer, screen }
+
+const first = vec2(380.0, 320.0)
+const second = vec2(460.0, 280.0)
+const third = vec2(300.0, 250.0)
+
+// Returns the pixels that the last of `events` asks about. Each has to come with its own ray.
+fn asked_by_last(events: List<Event>) -> List<Vec2<F64>> {
+  var viewer = Viewer.new(), probes = List<Probe>()
+  viewer.send(events[..events.size - 1])
+  before = viewer.camera
+  viewer.controls.handle(edit viewer.camera, events[events.size - 1], probe => {
+    probes.push(probe)
+    5.0
+  })
+
+  for probe in probes { expect probe.ray.at(5.0) == before.ray(probe.pixel).at(5.0) }
+  probes.map(probe => probe.pixel)
+}
+
+test "an event asks once, about the pixel that it acts on" {
+  expect asked_by_last([:press(0, first, each(:orbit, :pan, :zoom))]) == [first]
+  expect asked_by_last([:move(0, second), :wheel(first, 1.0)]) == [first]
+  expect asked_by_last([:move(0, second), :magnify(first, 2.0)]) == [first]
+  expect asked_by_last([:press(0, first, :zoom), :move(0, second), :move(0, third)]) == [first]
+}
+
+test "a pinch asks once, about the pixel between the fingers" {
+  pinch: List<Event> = [:press(1, first, :orbit), :press(2, second, :orbit)]
+  expect asked_by_last(pinch + [:move(each(1, 2), each(third, first))]) == [(first + second) / 2.0]
+}
+
+test "flight asks about the cursor, or the picture's center until there is one" {
+  expect asked_by_last([:move(0, first), :key_down(:left), :tick(1s)]) == [first]
+  expect asked_by_last([:key_down(:left), :tick(1s)]) == [screen / 2.0]
+}
+
+test "an event that needs no depth doesn't ask" {
+  expect asked_by_last([:press(0, first, each(:orbit, :pan)), :move(0, second)]) == []
+  expect asked_by_last([:press(1, first, :orbit), :press(2, second, :orbit)]) == []
+  expect asked_by_last([:press(0, first, :orbit), :key_down(:left), :tick(1s)]) == []
+  expect asked_by_last([each(:move(0, first), :release(0), :key_down(:up), :tick(1s), :cancel)])
+    == []
+}
+
+test "a probe gives a point's depth, and 0 for one that's behind the eye" {
+  var camera = Viewer.new().camera
+  camera.set_projection(each(Projection.all))
+  probe = Probe { pixel: third, ray: camera.ray(third) }
+  expect probe.depth_of(probe.ray.at(7.0)).is_near(7.0, 1e-9)
+  expect probe.depth_of(probe.ray.at(-7.0)) == 0.0
+}
