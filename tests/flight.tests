@@ -49,6 +49,13 @@ test "flight stops when the key is let go or opposed" {
   expect viewer.camera == before and not viewer.controls.is_flying()
 }
 
+test "letting go of one key leaves the others held" {
+  var viewer = facing_front()
+  before = viewer.camera
+  viewer.send([:key_down(:up), :key_down(:left), :key_up(:left), :tick(1s)])
+  expect is_near(viewer.camera.eye(), before.eye() + vec3(0.0, before.distance(), 0.0))
+}
+
 test "flight slows toward the surface under the cursor, and then passes through" {
   var viewer = facing_front()
   gap = viewer.camera.eye().z - model.high.z

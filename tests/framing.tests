@@ -51,6 +51,20 @@ test "a framed box is centered, and as large as the fill allows" {
   expect (reaches.map(reach => reach.max_abs_component()).max() else 0.0).is_near(0.8, 1e-9)
 }
 
+test "a box that's smaller than the clearance is framed from the clearance" {
+  var camera = Camera.new(screen, model)
+  camera.set_projection(each(Projection.all))
+  camera.frame(Bounds { low: model.high, high: model.high })
+  expect camera.distance().is_near(camera.clearance(), 1e-9)
+}
+
+test "a needle that's framed end on is no nearer than the clearance" {
+  var camera = Camera.new(screen, model)
+  camera.look_from(:front)
+  camera.frame(Bounds { low: vec3(0.0, 0.0, -3.0), high: vec3(0.0, 0.0, 1.0) })
+  expect camera.eye().z.is_near(1.0 + camera.clearance(), 1e-9)
+}
+
 test "a box that's empty or not finite is refused" {
   var camera = Camera.new(screen, model)
   before = camera

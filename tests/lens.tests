@@ -25,6 +25,16 @@ test "the subject keeps its size and place, whatever the zoom" (settings: Settin
   }
 }
 
+test "a switch to perspective keeps the size of a subject at any depth" (ahead: i16) {
+  var camera = parallel_camera()
+  camera.set_pivot(camera.ray(cursor).at(F64(ahead)))
+  before = camera
+  camera.set_projection(:perspective)
+  for point in [camera.pivot(), camera.pivot() + camera.axes().y] {
+    expect (drawn_at(camera, point).xy() - drawn_at(before, point).xy()).length() < 1e-6
+  }
+}
+
 test "switching there and back leaves the camera as it was" {
   var camera = parallel_camera()
   camera.set_projection(:perspective)

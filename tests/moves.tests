@@ -1,6 +1,6 @@
 import vectors { vec2, vec3 }
 
-import ../camera { Camera }
+import ../camera { Camera, Projection }
 import ../helpers { drawn_at, is_near, model, screen, shows }
 import ../orientation { Side, Style }
 
@@ -75,6 +75,37 @@ test "changing to a turntable rights a camera that's upside down" {
   expect camera.axes().y.y < 0.0
   camera.set_style(:turntable)
   expect camera.axes().y.y > 0.0 and is_near(camera.eye(), eye)
+}
+
+test "a change of style and a standard view keep the pivot's pixel and distance" (
+  turn: (i16, i16),
+  roll: i16,
+) {
+  var camera = camera_in(:free)
+  camera.orbit(F64(turn.0), F64(turn.1))
+  camera.twist(screen / 2.0, F64(roll))
+  camera.grab(vec2(650.0, 120.0), 9.0)
+  camera.set_projection(each(Projection.all))
+  if each(true, false) { camera.set_style(:turntable) } else { camera.look_from(:left) }
+  expect (drawn_at(camera, camera.pivot()).xy() - vec2(650.0, 120.0)).length() < 1e-6
+  expect camera.distance().is_near(9.0, 1e-9)
+}
+
+test "in a parallel view, grabbing empty space keeps the pivot wherever it is" {
+  var camera = camera_in(:turntable)
+  camera.set_projection(:parallel)
+  pivot = camera.pivot() + camera.axes().z * 500.0
+  camera.set_pivot(pivot)
+  camera.grab(vec2(5.0, 5.0), none)
+  expect camera.pivot() == pivot
+}
+
+test "a turntable that spins past a whole turn doesn't jump" (degrees: i16) {
+  var camera = camera_in(:turntable)
+  camera.look_from(:front)
+  camera.orbit(F64(degrees), 0.0)
+  angle = F64(degrees).to_radians()
+  expect is_near(camera.axes().z, vec3(-angle.sin(), 0.0, angle.cos()))
 }
 
 test "a move by a bad number is refused" {

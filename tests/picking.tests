@@ -7,7 +7,7 @@ test "a ray's points are drawn at its pixel and depth" (x: i16, y: i16, settings
   var camera = Camera.new(screen, model, settings)
   camera.set_projection(each(Projection.all))
   pixel = vec2(F64(x), F64(y)) / 4.0
-  depth = each(0.5, 7.0, 300.0)
+  depth = each(0.05, 0.5, 7.0, 300.0)
   point = camera.ray(pixel).at(depth)
   expect (drawn_at(camera, point).xy() - pixel).length() < 1e-4
   expect camera.pixel_of(point) is some(found) and (found - pixel).length() < 1e-4

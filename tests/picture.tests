@@ -12,7 +12,8 @@ test "the pose and the view matrix are those of a camera that looks at the pivot
     (Up.z, vec3(0.0, 0.0, 1.0))
   }
 
-  camera = Camera.new(screen, model, Settings { up })
+  var camera = Camera.new(screen, model, Settings { up })
+  camera.set_projection(each(Projection.all))
   expected = Mat4.look_at(camera.eye(), camera.pivot(), sky) else panic("it isn't at a pole")
   for corner in corners_of(model) {
     in_camera = camera.view_matrix().transform_point(corner)

@@ -1,8 +1,8 @@
 import vectors { vec2, vec3 }
 import extra/space { Bounds }
 
-import ../camera { Camera, Settings }
-import ../helpers { AnyBox, Number, drawn_at, model, screen }
+import ../camera { Camera, Projection, Settings }
+import ../helpers { AnyBox, Number, Viewer, drawn_at, model, screen }
 
 const cursor = vec2(450.0, 260.0)
 
@@ -58,6 +58,22 @@ test "a zoom from very far away isn't rounded into the surface" {
   expect camera.eye().z > model.high.z
 }
 
+test "a zoom to a surface that's very far away isn't rounded into it" {
+  var camera = Camera.new(screen, model)
+  camera.look_from(:front)
+  camera.zoom(screen / 2.0, 1e18, F64.infinity())
+  expect camera.eye().z > camera.pivot().z
+}
+
+test "a parallel zoom far from the scene stops while its picture is more than rounding" {
+  var camera = Viewer.of_cube().camera
+  camera.set_projection(:parallel)
+  camera.zoom(screen / 2.0, none, 0.0)
+  camera.pan(vec2(-1e9, 0.0))
+  camera.zoom(screen / 2.0, none, F64.infinity())
+  expect camera.distance() >= camera.eye().x * 1e-9 > camera.clearance()
+}
+
 test "over empty space, a zoom stops short of the pivot's depth" {
   var camera = Camera.new(screen, model)
   point = camera.ray(vec2(5.0, 5.0)).at(camera.distance())
@@ -68,8 +84,17 @@ test "over empty space, a zoom stops short of the pivot's depth" {
 
 test "zooming out stops at the farthest distance" {
   var camera = Camera.new(screen, model, Settings { farthest: 20.0 })
+  camera.set_projection(each(Projection.all))
   for _ in 0..3 { camera.zoom(cursor, none, each(0.0, 0.01)) }
   expect camera.distance().is_near(20.0 * model.size().length(), 1e-9)
+}
+
+test "a tiny scene that's far from the origin still leaves room to zoom out" {
+  speck = Bounds { low: vec3(1e12, 0.0, 0.0), high: vec3(1e12, 1.0, 0.0) }
+  var camera = Camera.new(screen, speck)
+  camera.set_projection(each(Projection.all))
+  camera.zoom(cursor, none, 0.0)
+  expect camera.distance().is_near(100.0 * camera.clearance(), 1e-3)
 }
 
 test "a camera that's touching a surface can only back away" {
