@@ -12,8 +12,10 @@ pub fn Camera.frame(edit self, box: Bounds<F64>) fails Problem {
   slopes = @slopes() * @settings.fill
   clearance = @clearance_with(framed)
 
-  // The padding covers the rounding of the camera's position, when that's far from the origin.
-  half_size = framed.expand(magnitude(@scene.union(framed)) * 1e-12).size() / 2.0
+  // The padding covers the rounding of the eye. That may be far from the origin, and in a parallel
+  // view it stands back by a share of the scene's size, which is 1 even for a single point.
+  padding = max(magnitude(@scene.union(framed)), @scene_size()) * 1e-12
+  half_size = framed.expand(padding).size() / 2.0
 
   var distance = clearance
   for offset in corners(half_size) {

@@ -39,6 +39,18 @@ test "the most extreme boxes fit the most extreme viewports" {
   expect shows(camera, box)
 }
 
+test "a scene that's one point is framed in the narrowest picture, from any direction" {
+  point = Bounds { low: vec3(0.0, 0.0, 0.0), high: vec3(0.0, 0.0, 0.0) }
+  var camera = Camera.new(vec2(1.0, 1e6), point, Settings { field_of_view: 1.0, clearance: 1e-9 })
+  camera.set_style(each(Style.all))
+  camera.set_projection(each(Projection.all))
+  for _ in 0..200 {
+    camera.orbit(7.0, -0.5)
+    camera.frame(point)
+    expect shows(camera, point)
+  }
+}
+
 test "a framed box is centered, and as large as the fill allows" {
   var camera = Camera.new(each(screen, vec2(300.0, 900.0)), model, Settings { fill: 0.8 })
   camera.set_projection(each(Projection.all))
