@@ -1,7 +1,8 @@
 // A camera's state. Its parts work out the picture that it sees, and change it. A method that
 // changes a camera checks everything first, so one that fails leaves it as it was.
 
-part flight, framing, lens, moves, picking, picture, zooming
+part flight, framing, lens, moves, picking, picture, terms, zooming
+part proofs/pictures, proofs/zooms
 
 import json { Json }
 import vectors { Vec2, Vec3, vec3 }
@@ -9,10 +10,11 @@ import extra/space { Bounds, Mat3, Mat4, Pose }
 import extra/space/shapes { Ray }
 
 import ./inputs {
-  Distance, Extent, Factor, Point, Problem, Viewport, checked_angle, checked_box, checked_depth,
-  checked_distance, checked_factor, checked_pixel, checked_point, checked_viewport,
+  Depth, Distance, Extent, Factor, Pixel, Point, Problem, Viewport, checked_angle, checked_box,
+  checked_depth, checked_distance, checked_factor, checked_pixel, checked_point, checked_viewport,
 }
 import ./orientation { Orientation, Side, Style, Up }
+import ./proofs/rounding { along, along_difference, along_is_bounded, are_square, fits, is_near }
 
 // The angle from the bottom of a perspective picture to its top, in degrees.
 pub type FieldOfView = F64 where 1.0 <= it <= 170.0

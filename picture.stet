@@ -68,6 +68,8 @@ fn Camera.depths_of_scene(self, origin: Vec3<F64>) -> Clip {
 
 // Returns half of the picture's width and height at a depth of 1.
 fn Camera.slopes(self) -> Vec2<F64> {
+  tested claim 0.008 <= result.y <= 12.0
+
   vertical = (@view.field_of_view.to_radians() / 2.0).tan()
   Vec2 { x: vertical * @viewport.x / @viewport.y, y: vertical }
 }

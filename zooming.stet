@@ -6,6 +6,31 @@ part of camera
 // is that surface's, which becomes the pivot. Over empty space it's none, and the pivot's is used.
 pub fn Camera.zoom(edit self, pixel: Vec2<F64>, depth: F64?, factor: F64) fails Problem {
   claim identical(@view.orientation, old @view.orientation)
+  claim if succeeds and depth is some(before) {
+    identical(@pivot(), (old self).ray(pixel).at(before))
+  }
+
+  // In perspective, the view matrix then puts the surface within 1% of the depth that it should.
+  claim if succeeds and (old self).is_sound_perspective() and depth is some(before) {
+    nearest = (old self).nearest_to(@pivot())
+    goal = (old self).zoom_goal(before, factor, nearest)
+    if before >= nearest { 0.99 * goal <= -@seen(@pivot()).z <= 1.01 * goal }
+  }
+
+  // Zooming in never carries the eye up to a surface, or through it.
+  claim if succeeds and (old self).is_sound_perspective() and depth is not none and factor >= 1.0 {
+    @eye() == (old self).eye() or -@seen(@pivot()).z >= 0.99 * @clearance()
+  }
+
+  // A parallel view's scale changes by the factor, within the same limits.
+  claim if succeeds and old @view.lens is :parallel(before) {
+    nearest = (old self).nearest_to((old self).ray(pixel).origin)
+    if before >= nearest { @distance() == (old self).zoom_goal(before, factor, nearest) }
+  }
+
+  claim if succeeds and old @view.lens is :parallel(before) {
+    min(before, (old self).clearance()) <= @distance() <= max(before, (old self).farthest())
+  }
 
   var next = self
   next.grab(pixel, depth)
@@ -15,12 +40,17 @@ pub fn Camera.zoom(edit self, pixel: Vec2<F64>, depth: F64?, factor: F64) fails 
       before = depth else next.distance()
       after = zoomed(before, checked_factor(factor), @margin_at(ray.at(before)), @farthest())
       next.view.position = checked_point(@view.position + ray.direction * (before - after))
+      proof if depth is not none and @has_true_angles() {
+        prove identical(next.pivot(), ray.at(before))
+        zoom_stops_short(self, next, pixel, ray, before, factor)
+      }
     }
     :parallel(before) => {
       after = zoomed(before, checked_factor(factor), @margin_at(ray.origin), @farthest())
       sideways = @across_picture(pixel - @viewport / 2.0)
       next.view.position = checked_point(@view.position + sideways * (before - after))
       next.view.lens = :parallel(checked_distance(after))
+      proof goal_is_chosen(self, ray.origin, before, factor)
     }
   }
 

@@ -1,0 +1,45 @@
+// How far rounding can take sums of vectors from what algebra says. Each lemma takes a `scale` that
+// bounds its coordinates, and gives its error as a share of that.
+
+import vectors { Vec3 }
+import extra/space { Mat3 }
+
+pub spec fn is_scale(scale: F64) -> Bool { 1e-40 <= scale <= 1e45 }
+
+pub spec fn is_near(a: F64, b: F64, tolerance: F64) -> Bool { (a - b).abs() <= tolerance }
+
+pub spec fn fits(v: Vec3<F64>, limit: F64) -> Bool {
+  v.x.abs() <= limit and v.y.abs() <= limit and v.z.abs() <= limit
+}
+
+// This is opaque, so that a proof which only combines lemmas needn't follow its roundings.
+pub spec fn along(v: Vec3<F64>, axis: Vec3<F64>) -> F64 {
+  opaque
+  v.dot(axis)
+}
+
+pub spec fn is_unit(axis: Vec3<F64>) -> Bool {
+  fits(axis, 1.01) and is_near(along(axis, axis), 1.0, 1e-13)
+}
+
+// Whether the axes have length 1 and are at right angles, but for rounding.
+pub spec fn are_square(axes: Mat3<F64>) -> Bool {
+  is_unit(axes.x)
+    and is_unit(axes.y)
+    and is_unit(axes.z)
+    and along(axes.x, axes.y).abs() <= 1e-13
+    and along(axes.z, axes.x).abs() <= 1e-13
+    and along(axes.z, axes.y).abs() <= 1e-13
+}
+
+pub proof fn along_is_bounded(v: Vec3<F64>, axis: Vec3<F64>, scale: F64) {
+  require is_scale(scale), fits(v, scale), fits(axis, 1.01)
+
+  claim along(v, axis).abs() <= 3.1 * scale
+}
+
+pub proof fn along_difference(a: Vec3<F64>, b: Vec3<F64>, axis: Vec3<F64>, scale: F64) {
+  require is_scale(scale), fits(a, scale), fits(b, scale), fits(axis, 1.01)
+
+  claim is_near(along(a - b, axis), along(a, axis) - along(b, axis), 1e-14 * scale)
+}
