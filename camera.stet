@@ -2,7 +2,7 @@
 // changes a camera checks everything first, so one that fails leaves it as it was.
 
 part flight, framing, lens, moves, picking, picture, terms, zooming
-part proofs/pictures, proofs/zooms
+part proofs/pictures, proofs/planes, proofs/zooms
 
 import json { Json }
 import vectors { Vec2, Vec3, vec3 }
@@ -14,7 +14,9 @@ import ./inputs {
   checked_depth, checked_distance, checked_factor, checked_pixel, checked_point, checked_viewport,
 }
 import ./orientation { Orientation, Side, Style, Up }
-import ./proofs/rounding { along, along_difference, along_is_bounded, are_square, fits, is_near }
+import ./proofs/rounding {
+  along, along_difference, along_is_bounded, are_square, fits, is_near, is_scale, slide_fits,
+}
 
 // The angle from the bottom of a perspective picture to its top, in degrees.
 pub type FieldOfView = F64 where 1.0 <= it <= 170.0

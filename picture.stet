@@ -31,14 +31,22 @@ pub fn Camera.view_matrix(self) -> Mat4<F64> {
 
 // Returns the matrix from the camera's coordinates to clip space.
 pub fn Camera.projection_matrix(self, range: DepthRange = :zero_to_one) -> Mat4<F64> {
+  claim if @has_true_angles() { @is_projected_by(result) }
+
   clip = @clip()
+
   var matrix = match @view.lens {
     :perspective => {
       aspect = @viewport.x / @viewport.y
+      proof if @has_true_angles() {
+        perspective_spans(@view.field_of_view.to_radians(), @viewport, clip)
+      }
+
       Mat4.perspective(@view.field_of_view.to_radians(), aspect, clip.near, clip.far)
     }
     :parallel(distance) => {
       half = @slopes() * distance
+      proof if @has_true_angles() { parallel_spans(@slopes().y, @viewport, distance, clip) }
       Mat4.orthographic(-half.x, half.x, -half.y, half.y, clip.near, clip.far)
     }
   }
@@ -52,6 +60,9 @@ pub fn Camera.projection_matrix(self, range: DepthRange = :zero_to_one) -> Mat4<
 
 // Returns planes that hug the scene, so that a depth buffer's precision is spent on it.
 pub fn Camera.clip(self) -> Clip {
+  claim if @has_true_angles() { is_in_order(result) }
+
+  proof if @has_true_angles() { depths_give_planes(self) }
   depths = @depths_of_scene(@eye())
   near = max(depths.near * 0.9, @clearance() / 2.0)
   Clip { near, far: max(depths.far * 1.1, near * 2.0) }

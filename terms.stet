@@ -36,3 +36,40 @@ spec fn Camera.zoom_goal(self, before: F64, factor: F64, nearest: F64) -> F64 {
 spec fn Camera.is_sound_perspective(self) -> Bool {
   @view.lens is :perspective and @has_true_angles()
 }
+
+// Whether `matrix` draws each point at `seen(point).xy() / (slopes() * scale_at(point))`, where the
+// picture runs from -1 to 1. The claims about sizes and edges are in those terms.
+spec fn Camera.is_projected_by(self, matrix: Mat4<F64>) -> Bool {
+  match @view.lens {
+    :perspective => spans(matrix, @slopes()) and has_w_row(matrix, -1.0, 0.0)
+    :parallel(distance) => spans(matrix, @slopes() * distance) and has_w_row(matrix, 0.0, 1.0)
+  }
+}
+
+// Whether `matrix` divides x and y by those of `half`, but for rounding, and adds nothing to them.
+spec fn spans(matrix: Mat4<F64>, half: Vec2<F64>) -> Bool {
+  [x, y, z, w] = matrix.columns
+  is_near(x[0] * half.x, 1.0, 1e-14)
+    and y[0] == 0.0
+    and z[0] == 0.0
+    and w[0] == 0.0
+    and is_near(y[1] * half.y, 1.0, 1e-14)
+    and x[1] == 0.0
+    and z[1] == 0.0
+    and w[1] == 0.0
+}
+
+spec fn has_w_row(matrix: Mat4<F64>, per_z: F64, constant: F64) -> Bool {
+  [x, y, z, w] = matrix.columns
+  x[3] == 0.0 and y[3] == 0.0 and z[3] == per_z and w[3] == constant
+}
+
+// Returns the distance that sets the size of what's drawn at `point`.
+spec fn Camera.scale_at(self, point: Vec3<F64>) -> F64 {
+  if @view.lens is :parallel(distance) { distance } else { -@seen(point).z }
+}
+
+// Whether the planes are finite, in front of the eye and well apart.
+spec fn is_in_order(clip: Clip) -> Bool {
+  1e-29 <= clip.near and clip.near * 2.0 <= clip.far <= 1e34
+}

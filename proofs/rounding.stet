@@ -43,3 +43,9 @@ pub proof fn along_difference(a: Vec3<F64>, b: Vec3<F64>, axis: Vec3<F64>, scale
 
   claim is_near(along(a - b, axis), along(a, axis) - along(b, axis), 1e-14 * scale)
 }
+
+pub proof fn slide_fits(start: Vec3<F64>, axis: Vec3<F64>, distance: F64, scale: F64) {
+  require is_scale(scale), fits(start, scale), fits(axis, 1.01), distance.abs() <= 11.0 * scale
+
+  claim fits(start + axis * distance, 13.0 * scale)
+}
