@@ -2,7 +2,7 @@
 // changes a camera checks everything first, so one that fails leaves it as it was.
 
 part flight, framing, lens, moves, picking, picture, terms, zooming
-part proofs/pictures, proofs/planes, proofs/zooms
+part proofs/pictures, proofs/planes, proofs/switches, proofs/zooms
 
 import json { Json }
 import vectors { Vec2, Vec3, vec3 }
@@ -15,7 +15,8 @@ import ./inputs {
 }
 import ./orientation { Orientation, Side, Style, Up }
 import ./proofs/rounding {
-  along, along_difference, along_is_bounded, are_square, fits, is_near, is_scale, slide_fits,
+  along, along_difference, along_is_bounded, are_square, eye_has_room, fits, is_near, is_scale,
+  is_unit, largest_bounds, times_nearly_one, slide_across, slide_along, slide_fits,
 }
 
 // The angle from the bottom of a perspective picture to its top, in degrees.

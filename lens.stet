@@ -25,11 +25,23 @@ pub fn Camera.set_projection(edit self, projection: Projection) fails Problem {
 
   claim if not is_pivot_replaced { identical(@pivot(), (old self).pivot()) }
 
+  // The pivot is drawn at the same place and size, in both directions.
+  spec is_switched = (old self).projection() != projection and (old self).has_true_angles()
+
+  claim if succeeds and is_switched and not is_pivot_replaced {
+    if projection == :parallel {
+      have_same_subject(old self, self)
+    } else {
+      have_same_subject(self, old self)
+    }
+  }
+
   match (@view.lens, projection) {
     (:perspective, :parallel) => {
       distance = checked_distance(@distance())
       if @pivot_depth() is none { @view.pivot = checked_point(@straight_ahead(distance)) }
       @view.lens = :parallel(distance)
+      proof if is_switched and not is_pivot_replaced { subject_is_kept(old self, self) }
     }
     (:parallel(distance), :perspective) => {
       back = @axes().z
@@ -43,6 +55,7 @@ pub fn Camera.set_projection(edit self, projection: Projection) fails Problem {
       }
 
       @view.lens = :perspective
+      proof if is_switched { subject_is_kept(self, old self) }
     }
     (:perspective, :perspective) | (:parallel(_), :parallel) => {}
   }

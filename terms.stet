@@ -73,3 +73,21 @@ spec fn Camera.scale_at(self, point: Vec3<F64>) -> F64 {
 spec fn is_in_order(clip: Clip) -> Bool {
   1e-29 <= clip.near and clip.near * 2.0 <= clip.far <= 1e34
 }
+
+// Whether both cameras draw the pivot at the same place and size, but for rounding.
+spec fn have_same_subject(perspective: Camera, parallel: Camera) -> Bool {
+  opaque
+  pivot = parallel.pivot()
+  rounding = 1e-11 * parallel.largest_length()
+  identical(perspective.slopes(), parallel.slopes())
+    and is_near(perspective.scale_at(pivot), parallel.scale_at(pivot), rounding)
+    and is_near(perspective.seen(pivot).x, parallel.seen(pivot).x, rounding)
+    and is_near(perspective.seen(pivot).y, parallel.seen(pivot).y, rounding)
+}
+
+// Returns the largest of the coordinates and distances that a picture is worked out from.
+spec fn Camera.largest_length(self) -> F64 {
+  opaque
+  coordinate = max(@view.position.max_abs_component(), @pivot().max_abs_component())
+  max(max(coordinate, magnitude(@scene.union(@view.framed))), max(@scene_size(), @distance()))
+}

@@ -49,3 +49,72 @@ pub proof fn slide_fits(start: Vec3<F64>, axis: Vec3<F64>, distance: F64, scale:
 
   claim fits(start + axis * distance, 13.0 * scale)
 }
+
+// Sliding along an axis adds the distance to that coordinate.
+pub proof fn slide_along(start: Vec3<F64>, axis: Vec3<F64>, distance: F64, scale: F64) {
+  require is_scale(scale), fits(start, scale), is_unit(axis), distance.abs() <= 11.0 * scale
+
+  spec change = along(start + axis * distance, axis) - along(start, axis)
+
+  claim is_near(change, distance, 1.3e-12 * scale)
+
+  slide(start, axis, distance, axis, scale)
+  times_nearly_one(change, distance, along(axis, axis), scale)
+}
+
+// It leaves the other coordinates alone.
+pub proof fn slide_across(
+  start: Vec3<F64>,
+  axis: Vec3<F64>,
+  distance: F64,
+  other: Vec3<F64>,
+  scale: F64,
+) {
+  require is_scale(scale), fits(start, scale), fits(axis, 1.01), distance.abs() <= 11.0 * scale
+  require fits(other, 1.01), along(axis, other).abs() <= 1e-13
+
+  spec change = along(start + axis * distance, other) - along(start, other)
+
+  claim change.abs() <= 1.3e-12 * scale
+
+  slide(start, axis, distance, other, scale)
+  times_nearly_zero(change, distance, along(axis, other), scale)
+}
+
+proof fn slide(start: Vec3<F64>, axis: Vec3<F64>, distance: F64, other: Vec3<F64>, scale: F64) {
+  require is_scale(scale), fits(start, scale), fits(axis, 1.01), fits(other, 1.01)
+  require distance.abs() <= 11.0 * scale
+
+  spec change = along(start + axis * distance, other) - along(start, other)
+
+  claim is_near(change, distance * along(axis, other), 1e-13 * scale)
+}
+
+pub proof fn times_nearly_one(change: F64, distance: F64, factor: F64, scale: F64) {
+  require is_scale(scale), distance.abs() <= 11.0 * scale, is_near(factor, 1.0, 1e-13)
+  require is_near(change, distance * factor, 1e-13 * scale)
+
+  claim is_near(change, distance, 1.3e-12 * scale) by {
+    cases distance >= 0.0, change - distance * factor >= 0.0
+  }
+}
+
+proof fn times_nearly_zero(change: F64, distance: F64, factor: F64, scale: F64) {
+  require is_scale(scale), distance.abs() <= 11.0 * scale, factor.abs() <= 1e-13
+  require is_near(change, distance * factor, 1e-13 * scale)
+
+  claim change.abs() <= 1.3e-12 * scale
+}
+
+pub proof fn largest_bounds(v: Vec3<F64>) {
+  require fits(v, 1e30)
+
+  claim fits(v, v.max_abs_component()) and 0.0 <= v.max_abs_component() <= 1e30
+}
+
+// An eye may be 13 times as far out as what it's worked out from, which is still in range.
+pub proof fn eye_has_room(scale: F64) {
+  require 1e-18 <= scale <= 1e32
+
+  claim is_scale(scale) and is_scale(13.0 * scale) and scale <= 13.0 * scale
+}
