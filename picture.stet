@@ -84,3 +84,13 @@ fn Camera.slopes(self) -> Vec2<F64> {
   vertical = (@view.field_of_view.to_radians() / 2.0).tan()
   Vec2 { x: vertical * @viewport.x / @viewport.y, y: vertical }
 }
+
+// However it's been moved or zoomed, a parallel view never cuts into the scene.
+pub proof fn parallel_view_has_whole_scene(camera: Camera, point: Vec3<F64>) {
+  require camera.has_true_angles(), camera.projection() == :parallel
+  require camera.scene.contains_point(point)
+
+  claim camera.is_unclipped(point)
+
+  parallel_point_is_unclipped(camera, point)
+}

@@ -91,3 +91,8 @@ spec fn Camera.largest_length(self) -> F64 {
   coordinate = max(@view.position.max_abs_component(), @pivot().max_abs_component())
   max(max(coordinate, magnitude(@scene.union(@view.framed))), max(@scene_size(), @distance()))
 }
+
+spec fn Camera.is_unclipped(self, point: Vec3<F64>) -> Bool {
+  opaque
+  @clip().near < -@seen(point).z < @clip().far
+}

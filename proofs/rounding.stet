@@ -116,5 +116,5 @@ pub proof fn largest_bounds(v: Vec3<F64>) {
 pub proof fn eye_has_room(scale: F64) {
   require 1e-18 <= scale <= 1e32
 
-  claim is_scale(scale) and is_scale(13.0 * scale) and scale <= 13.0 * scale
+  claim scale <= 13.0 * scale <= 1e34
 }
