@@ -2,7 +2,8 @@
 // changes a camera checks everything first, so one that fails leaves it as it was.
 
 part flight, framing, lens, moves, picking, picture, terms, zooming
-part proofs/clipping, proofs/fitting, proofs/pictures, proofs/planes, proofs/switches, proofs/zooms
+part proofs/clipping, proofs/corners, proofs/fitting, proofs/frames
+part proofs/pictures, proofs/planes, proofs/switches, proofs/zooms
 
 import json { Json }
 import vectors { Vec2, Vec3, vec3 }

@@ -10,6 +10,13 @@ pub fn Camera.frame(edit self, box: Bounds<F64>) fails Problem {
   // Every box that's in range can be framed.
   claim if (old self).has_true_angles() { fails == (Extent.of(box) is none) }
 
+  // All of it is then visible, including its eight corners.
+  claim if succeeds and (old self).has_true_angles() {
+    every point: Vec3<F64> {
+      if box.contains_point(point) { @shows(point) }
+    }
+  }
+
   framed = checked_box(box)
 
   // The padding covers the rounding of the eye. That may be far from the origin, and in a parallel
@@ -33,6 +40,9 @@ pub fn Camera.frame(edit self, box: Bounds<F64>) fails Problem {
   }
 
   @view = View { ..@view, position, pivot, lens, framed }
+  proof if (old self).has_true_angles() {
+    framed_box_is_visible(old self, self, half_size, distance)
+  }
 }
 
 // Returns how far from a box's center the camera has to be. `axes` are the camera's own.

@@ -96,3 +96,11 @@ spec fn Camera.is_unclipped(self, point: Vec3<F64>) -> Bool {
   opaque
   @clip().near < -@seen(point).z < @clip().far
 }
+
+// Whether `point` is between the clip planes, and inside the picture by more than rounding.
+spec fn Camera.shows(self, point: Vec3<F64>) -> Bool {
+  opaque
+  @is_unclipped(point)
+    and @seen(point).x.abs() <= 0.999 * (@slopes().x * @scale_at(point))
+    and @seen(point).y.abs() <= 0.999 * (@slopes().y * @scale_at(point))
+}

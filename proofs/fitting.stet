@@ -26,6 +26,7 @@ spec fn Camera.has_room(
   distance: F64,
   count: Int,
 ) -> Bool {
+  opaque
   clearance <= distance <= 1e29
     and every i in 0..min(count, 8) { @need(corners(half_size)[i], clearance) <= distance }
 }
