@@ -1,3 +1,5 @@
+import arrays
+
 import ./helpers { is_near }
 
 fn sky(up: Up) -> Vec3<F64> {
@@ -72,4 +74,27 @@ test "leveling a rolled camera keeps its line of sight" (up: Up, turns: List<(An
   var free = Orientation.of_side(:top, :free, up)
   for (right, down) in turns { free = free.turned(right, down) }
   expect is_near(free.in_style(:turntable, up).axes(up).z, free.axes(up).z, 1e-8)
+}
+
+fn is_square(axes: Mat3<F64>) -> Bool {
+  Mat3 { x, y, z } = axes
+  errors = [x.dot(x) - 1.0, y.dot(y) - 1.0, z.dot(z) - 1.0, x.dot(y), y.dot(z), z.dot(x)]
+  errors.all(error => error.abs() <= 1e-13)
+}
+
+// The proofs about what's drawn where suppose that the axes are square to within 1e-13.
+test "a turntable's axes are square at every tenth of a degree" (up: Up, pitch: Pitch) {
+  for tenths in -3600..=3600 {
+    expect is_square(Orientation.turntable(F64(tenths) / 10.0, pitch).axes(up))
+  }
+}
+
+test "the axes are square for the least accurate rotation that a stored view may have" (
+  turn: (Angle, Angle),
+  roll: Angle,
+) {
+  unit = Orientation.of_side(:front, :free, :y).turned(turn.0, turn.1).twisted(roll).rotation(:y)
+  stretch = each(1.0 - 4.5e-15, 1.0 + 4.5e-15)
+  stored = Quat { parts: arrays.map(unit.parts, part => part * stretch) }
+  expect Rotation.of(stored) is some(rotation) and is_square(Orientation.free(rotation).axes(:y))
 }
