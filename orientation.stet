@@ -4,8 +4,6 @@
 import vectors { Vec3, vec3 }
 import extra/space { Mat3, Quat }
 
-import ./proofs/rounding { are_square }
-
 // The axis of the world that points at the sky.
 pub type Up = y | z
 
@@ -71,9 +69,6 @@ pub fn Orientation.axes(self, up: Up) -> Mat3<F64> {
   tested claim if self is :turntable(_, _) {
     up.from_world(result.x).y == 0.0 and up.from_world(result.y).y >= 0.0
   }
-
-  // The proofs about what's drawn where suppose this.
-  tested claim are_square(result)
 
   match self {
     :turntable(yaw, pitch) => {

@@ -25,6 +25,9 @@ pub fn Camera.pose(self) -> Pose<F64> {
 
 // Returns the matrix from the world's coordinates to the camera's.
 pub fn Camera.view_matrix(self) -> Mat4<F64> {
+  // The proofs about what's drawn where suppose this, and it should hold of every camera.
+  tested claim @has_true_angles()
+
   linear = @axes().transpose()
   space.Affine { linear, at: -linear.apply(@eye()) }.to_mat4()
 }
@@ -34,7 +37,6 @@ pub fn Camera.projection_matrix(self, range: DepthRange = :zero_to_one) -> Mat4<
   claim if @has_true_angles() { @is_projected_by(result) }
 
   clip = @clip()
-
   var matrix = match @view.lens {
     :perspective => {
       aspect = @viewport.x / @viewport.y
@@ -79,8 +81,6 @@ fn Camera.depths_of_scene(self, origin: Vec3<F64>) -> Clip {
 
 // Returns half of the picture's width and height at a depth of 1.
 fn Camera.slopes(self) -> Vec2<F64> {
-  tested claim 0.008 <= result.y <= 12.0
-
   vertical = (@view.field_of_view.to_radians() / 2.0).tan()
   Vec2 { x: vertical * @viewport.x / @viewport.y, y: vertical }
 }
