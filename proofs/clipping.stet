@@ -104,6 +104,7 @@ proof fn reach_adds_up(difference: F64, offset: F64, reach: F64, scale: F64) {
   claim difference.abs() <= reach + 1e-13 * scale by { cases difference - offset >= 0.0 }
 }
 
+// A point of the box is no more than `reach_of` deeper or shallower than its middle.
 proof fn point_is_in_reach(
   box: Bounds<F64>,
   origin: Vec3<F64>,
@@ -179,11 +180,9 @@ proof fn deep_point_is_unclipped(camera: Camera, point: Vec3<F64>, scale: F64) {
   depths_are_bounded(camera, eye, scale)
   point_is_in_reach(box, eye, point, back, scale)
   along_is_bounded(eye, back, scale)
-  along_is_bounded(point, back, scale)
   depth_is_in_reach(along(eye, back), along(point, back), middle, reach, scale)
   ends_are_finite(middle, reach, depth, scale)
   tenth_is_enough(depth, middle - reach, middle + reach, camera.clearance(), scale)
-  unfold camera.is_unclipped(point)
 }
 
 proof fn setback_clears(position: F64, point: F64, middle: F64, reach: F64, gap: F64, scale: F64) {
@@ -255,12 +254,11 @@ proof fn gap_outweighs(camera: Camera) {
   sizes_are_real(camera)
   scene_scale_bounds(camera)
   largest_bounds(camera.view.position)
-  margin_is_real(camera.view.position, camera.view.position)
   margin_of_sizes(camera.clearance(), camera.scene_scale(), coordinate)
   prove camera.scene_size() / 10.0 >= 0.0
-  unfold camera.gap()
 }
 
+// The eye is set back until the scene begins a gap away, and that gap is deep enough.
 proof fn parallel_point_is_unclipped(camera: Camera, point: Vec3<F64>) {
   spec (box, position, back) = (camera.drawn_box(), camera.view.position, camera.axes().z)
 
@@ -279,8 +277,6 @@ proof fn parallel_point_is_unclipped(camera: Camera, point: Vec3<F64>) {
   point_is_in_reach(box, position, point, back, scale)
   slide_along(position, back, camera.setback(), scale)
   along_is_bounded(camera.eye(), back, 13.0 * scale)
-  along_is_bounded(position, back, scale)
-  along_is_bounded(point, back, scale)
   setback_clears(position_z, point_z, middle, reach, camera.gap(), scale)
   eye_clears(eye_z, position_z, point_z, camera.setback(), camera.gap(), scale)
   seen_is_along(camera, point)

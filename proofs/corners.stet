@@ -19,14 +19,6 @@ spec fn corner_toward(half_size: Vec3<F64>, direction: Vec3<F64>) -> Vec3<F64> {
   )
 }
 
-proof fn end_is_farthest(offset: F64, half: F64, direction: F64) {
-  require offset.abs() <= half <= 1e20, direction.abs() <= 1e8
-
-  spec end = if direction >= 0.0 { half } else { -half }
-
-  claim -1e29 <= offset * direction <= end * direction <= 1e29 by { cases direction >= 0.0 }
-}
-
 proof fn sums_keep_order(a: Vec3<F64>, b: Vec3<F64>) {
   require -1e29 <= a.x <= b.x <= 1e29, -1e29 <= a.y <= b.y <= 1e29, -1e29 <= a.z <= b.z <= 1e29
 
@@ -50,10 +42,6 @@ proof fn corner_is_farthest(
   claim fits(offset, scale) and fits(corner, scale)
   claim along(offset, direction) <= along(corner, direction)
 
-  end_is_farthest(offset.x, half_size.x, direction.x)
-  end_is_farthest(offset.y, half_size.y, direction.y)
-  end_is_farthest(offset.z, half_size.z, direction.z)
-  unfold corner_toward(half_size, direction)
   sums_keep_order(offset * direction, corner * direction)
 }
 
@@ -129,21 +117,13 @@ proof fn nudge_is_in_padding(offset: F64, half: F64, axis: F64, nudge: F64, scal
   claim offset.abs() <= half and (offset + axis * nudge).abs() <= half
 }
 
-proof fn nudge_is_small(side: F64, scale: F64) {
-  require 1e-18 <= scale <= 1e20, side.abs() <= 1.0
-
-  claim (side * (9e-12 * scale)).abs() <= 9.1e-12 * scale <= 11.0 * scale
-}
-
 proof fn nudge_gains(before: F64, after: F64, scale: F64) {
   spec side = side_of(before)
 
   require 1e-18 <= scale <= 1e20, before.abs() <= 3.1 * scale, after.abs() <= 3.1 * scale
   require is_near(after - before, side * (9e-12 * scale), 1.3e-12 * scale)
 
-  claim before.abs() + 7.5e-12 * scale <= side * after by {
-    cases before >= 0.0, after - before - side * (9e-12 * scale) >= 0.0
-  }
+  claim before.abs() + 7.5e-12 * scale <= side * after
 }
 
 proof fn rise_is_in_depth(
@@ -163,6 +143,7 @@ proof fn rise_is_in_depth(
   claim across + (corner - nudged) <= 1.005 * depth by { cases nudged - rise >= 0.0 }
 }
 
+// Splits the outward direction into its parts, for the point and for the corner that's beyond it.
 proof fn corner_outreaches(
   point_out: F64,
   corner_out: F64,
@@ -242,19 +223,12 @@ proof fn edge_has_room(
   spec (corner_x, corner_z) = (along(corner, axis), along(corner, toward))
   spec (nudged_x, nudged_z) = (along(nudged, axis), along(nudged, toward))
   spec rise = corner_z - nudged_z
-  nudge_is_small(side, scale)
   nudge_is_in_padding(offset.x, half_size.x, axis.x, nudge, scale)
   nudge_is_in_padding(offset.y, half_size.y, axis.y, nudge, scale)
   nudge_is_in_padding(offset.z, half_size.z, axis.z, nudge, scale)
   outward_fits(axis, side, toward, slope)
   corner_is_farthest(nudged, half_size, direction, scale)
   along_is_bounded(offset, axis, scale)
-  along_is_bounded(offset, toward, scale)
-  along_is_bounded(nudged, axis, scale)
-  along_is_bounded(nudged, toward, scale)
-  along_is_bounded(corner, axis, scale)
-  along_is_bounded(corner, toward, scale)
-  along_is_bounded(corner, axis, 2e19)
   slide_along(offset, axis, nudge, scale)
   slide_across(offset, axis, nudge, toward, scale)
   nudge_gains(along(offset, axis), nudged_x, scale)

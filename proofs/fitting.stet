@@ -68,9 +68,10 @@ proof fn need_is_in_range(camera: Camera, offset: Vec3<F64>, clearance: F64) {
   along_is_bounded(offset, axes.y, 2e19)
   along_is_bounded(offset, axes.z, 2e19)
   depth_is_in_range(seen.x, slopes.x)
+
+  // The prover finds this one by itself, but it's the same argument.
   depth_is_in_range(seen.y, slopes.y)
   sum_is_in_range(seen.z, max(depth, clearance))
-  unfold camera.need(offset, clearance)
 }
 
 proof fn corners_fit(half_size: Vec3<F64>) {

@@ -40,6 +40,7 @@ spec fn corner_index(half_size: Vec3<F64>, direction: Vec3<F64>) -> Int {
     + (if direction.z >= 0.0 { 4 } else { 0 })
 }
 
+// The corner that's farthest in any direction is one of the eight that the distance was chosen for.
 proof fn corner_is_clear(
   camera: Camera,
   half_size: Vec3<F64>,
@@ -83,7 +84,7 @@ proof fn padding_leaves_room(low: F64, x: F64, high: F64, scene: F64) {
   spec padding = scene * 1e-11
   spec (offset, half) = (x - (low + high) / 2.0, (high + padding - (low - padding)) / 2.0)
 
-  claim offset.abs() + 9.7e-12 * (scene * 1.01) <= half by { cases offset >= 0.0 }
+  claim offset.abs() + 9.7e-12 * (scene * 1.01) <= half
   claim offset.abs() <= half and x.abs() <= scene * 1.01
 }
 
@@ -185,12 +186,12 @@ proof fn framed_sizes(camera: Camera, distance: F64, point: Vec3<F64>) {
   sizes_are_real(camera)
   scene_scale_bounds(camera)
   scale_is_a_little_wider(camera.scene_scale(), camera.clearance())
-  prove box_fits(box, camera.scene_scale())
   padded_box_fits(box, camera.scene_scale())
   point_is_padded(box, point, camera.scene_scale())
   scales_are_in_range(box.center(), camera.axes().z, distance, scale)
 }
 
+// No point is nearer than the nearest corner, which is a clearance away.
 proof fn framed_point_is_deep(camera: Camera, distance: F64, point: Vec3<F64>) {
   spec (center, scale) = (camera.view.framed.center(), camera.scene_scale() * 1.01)
   spec (back, toward, depth) = (camera.axes().z, camera.toward(), camera.scale_at(point))
@@ -208,16 +209,12 @@ proof fn framed_point_is_deep(camera: Camera, distance: F64, point: Vec3<F64>) {
   corner_is_farthest(point - center, half_size, toward, scale)
   corner_is_clear(camera, half_size, distance, toward)
   along_is_bounded(point - center, toward, scale)
-  along_is_bounded(corner, toward, scale)
   rise_keeps_order(rise, along(corner, toward), camera.clearance(), distance, scale)
   if camera.view.lens is :perspective {
     prove identical(camera.eye(), position)
     seen_is_along(camera, point)
     slide_along(center, back, distance, slide_scale(scale, distance))
     along_difference(point, center, back, scale)
-    along_is_bounded(point, back, scale)
-    along_is_bounded(center, back, scale)
-    along_is_bounded(position, back, position_scale(scale, distance))
     depth_is_distance_less_rise(
       along(position, back),
       along(center, back),
@@ -283,12 +280,8 @@ proof fn fill_covers_the_rest(seen: F64, reach: F64, slope: F64, fill: Fill, dep
   claim seen <= 0.999 * (slope * depth)
 }
 
-proof fn reach_is_positive(offset: F64, scale: F64) {
-  require 1e-18 <= scale <= 2e19, offset.abs() <= 3.1 * scale
-
-  claim 0.0 <= offset.abs() + 7e-12 * scale
-}
-
+// The eye drifts sideways by its rounding. The padding covers the part of that which grows with the
+// scene, and the room outside the fill covers the part which grows with the distance.
 proof fn framed_point_is_within_edges(
   camera: Camera,
   distance: F64,
@@ -328,20 +321,15 @@ proof fn framed_point_is_within_edges(
   slide_across(center, axes.z, distance, axis, slide_scale(scale, distance))
   along_is_bounded(center, axis, scale)
   if camera.view.lens is :perspective {
-    prove identical(camera.eye(), position)
     perspective_drift(position_x - center_x, distance, along(point - center, toward), depth, scale)
   } else {
     eye_is_set_back(camera, position_scale(scale, distance))
     slide_across(position, axes.z, camera.setback(), axis, position_scale(scale, distance))
-    along_is_bounded(position, axis, position_scale(scale, distance))
     parallel_drift(eye_x, position_x, center_x, distance, scale)
   }
 
   along_difference(point, center, axis, scale)
-  along_is_bounded(point, axis, scale)
-  along_is_bounded(point - center, axis, scale)
   padding_covers_drift(eye_x, center_x, along(point, axis), offset_x, depth, scale)
-  reach_is_positive(offset_x, scale)
   fill_covers_the_rest(seen.abs(), offset_x.abs() + 7e-12 * scale, slope, fill, depth)
 }
 
@@ -354,7 +342,6 @@ proof fn framed_point_is_visible(camera: Camera, distance: F64, point: Vec3<F64>
   framed_point_is_deep(camera, distance, point)
   framed_point_is_within_edges(camera, distance, point, camera.axes().x, camera.slopes().x)
   framed_point_is_within_edges(camera, distance, point, camera.axes().y, camera.slopes().y)
-  unfold camera.shows(point)
 }
 
 // Moving the camera doesn't change the distance that a box needs.
@@ -399,5 +386,4 @@ proof fn framed_box_is_visible(before: Camera, after: Camera, half_size: Vec3<F6
   }
 
   room_is_kept(before, after, half_size, after.clearance(), distance)
-  prove after.is_framing(distance)
 }

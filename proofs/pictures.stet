@@ -2,15 +2,6 @@
 
 part of camera
 
-proof fn view_is_along(axes: Mat3<F64>, eye: Vec3<F64>, point: Vec3<F64>) {
-  spec linear = axes.transpose()
-  spec seen = space.Affine { linear, at: -linear.apply(eye) }.to_mat4().transform_point(point)
-
-  claim identical(seen.x, along(point, axes.x) + -along(eye, axes.x) * 1.0)
-  claim identical(seen.y, along(point, axes.y) + -along(eye, axes.y) * 1.0)
-  claim identical(seen.z, along(point, axes.z) + -along(eye, axes.z) * 1.0)
-}
-
 // This is exact, so it keeps the view matrix's own way of subtracting.
 proof fn seen_is_along(camera: Camera, point: Vec3<F64>) {
   spec axes = camera.axes()
@@ -20,7 +11,6 @@ proof fn seen_is_along(camera: Camera, point: Vec3<F64>) {
   claim identical(camera.seen(point).z, along(point, axes.z) + -along(camera.eye(), axes.z) * 1.0)
 
   unfold camera.seen(point)
-  view_is_along(axes, camera.eye(), point)
 }
 
 proof fn sizes_are_real(camera: Camera) {

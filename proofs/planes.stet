@@ -109,6 +109,7 @@ proof fn setback_of_depths(gap: F64, middle: F64, reach: F64, scale: F64) {
   claim (gap - (middle - reach)).abs() <= 11.0 * scale
 }
 
+// The eye slides back by at most 11 times the scale, which is where the other lemmas get 11 and 13.
 proof fn eye_is_set_back(camera: Camera, scale: F64) {
   require camera.has_true_angles(), camera.is_within(scale), camera.view.lens is :parallel(_)
 
@@ -118,7 +119,6 @@ proof fn eye_is_set_back(camera: Camera, scale: F64) {
   claim 0.0 <= camera.gap() <= 1.01 * scale and camera.setback().abs() <= 11.0 * scale
   claim fits(camera.eye(), 13.0 * scale)
 
-  sizes_are_real(camera)
   depths_are_bounded(camera, position, scale)
   gap_of_sizes(camera.scene_size(), camera.settings.clearance, box, position, scale)
   setback_of_depths(camera.gap(), middle_of(box, position, back), reach_of(box, back), scale)

@@ -69,13 +69,10 @@ proof fn pivot_was_ahead(
 
   claim is_near(along(position, back) - along(pivot, back), distance, 2e-12 * scale)
 
-  prove distance.abs() <= 11.0 * scale
   slide_forward(position, back, distance, scale)
   times_nearly_one(along(position, back) - along(ahead, back), distance, along(back, back), scale)
   equal_points(pivot, ahead, back, scale)
   along_is_bounded(position, back, scale)
-  along_is_bounded(pivot, back, scale)
-  along_is_bounded(ahead, back, scale)
   ahead_adds_up(along(position, back), along(pivot, back), along(ahead, back), distance, scale)
 }
 
@@ -83,7 +80,7 @@ proof fn step_is_bounded(position: F64, pivot: F64, depth: F64, distance: F64, s
   require is_scale(scale), position.abs() <= 3.1 * scale, pivot.abs() <= 3.1 * scale
   require 0.0 <= distance <= scale, is_near(depth, position - pivot, 1e-14 * scale)
 
-  claim depth.abs() <= 7.0 * scale by { cases depth - (position - pivot) >= 0.0 }
+  claim depth.abs() <= 7.0 * scale
   claim (distance - depth).abs() <= 11.0 * scale
 }
 
@@ -98,6 +95,7 @@ proof fn step_makes_up(eye: F64, position: F64, pivot: F64, depth: F64, distance
   }
 }
 
+// In each of the three ways, the eye is on the line of sight, with the pivot `distance` deep.
 proof fn eye_is_lined_up(eye: Vec3<F64>, view: View, axes: Mat3<F64>, distance: F64, scale: F64) {
   spec (position, pivot, back) = (view.position, view.pivot, axes.z)
 
@@ -114,6 +112,7 @@ proof fn eye_is_lined_up(eye: Vec3<F64>, view: View, axes: Mat3<F64>, distance: 
 
   spec depth = along(position - pivot, back)
   if depth == distance or pivot == position - back * distance {
+    // The eye hasn't moved along either axis.
     standing_still(position, axes.x, scale)
     standing_still(position, axes.y, scale)
     if depth == distance {
@@ -124,13 +123,11 @@ proof fn eye_is_lined_up(eye: Vec3<F64>, view: View, axes: Mat3<F64>, distance: 
   } else {
     along_difference(position, pivot, back, scale)
     along_is_bounded(position, back, scale)
-    along_is_bounded(pivot, back, scale)
     step_is_bounded(along(position, back), along(pivot, back), depth, distance, scale)
     slide_fits(position, back, distance - depth, scale)
     slide_along(position, back, distance - depth, scale)
     slide_across(position, back, distance - depth, axes.x, scale)
     slide_across(position, back, distance - depth, axes.y, scale)
-    along_is_bounded(eye, back, 13.0 * scale)
     step_makes_up(
       along(eye, back),
       along(position, back),
@@ -168,6 +165,7 @@ proof fn depth_is_kept(pivot: F64, eye: F64, distance: F64, scale: F64) {
   }
 }
 
+// Both eyes have the position's coordinate across the picture, so the pivot's is the same too.
 proof fn axis_is_kept(eye: Vec3<F64>, parallel: Camera, axis: Vec3<F64>, scale: F64) {
   spec (position, pivot, back) = (parallel.view.position, parallel.view.pivot, parallel.axes().z)
 
@@ -237,6 +235,5 @@ proof fn subject_is_kept(perspective: Camera, parallel: Camera) {
   axis_is_kept(eye, parallel, axes.x, scale)
   axis_is_kept(eye, parallel, axes.y, scale)
   along_is_bounded(pivot, axes.z, scale)
-  along_is_bounded(eye, axes.z, 13.0 * scale)
   depth_is_kept(along(pivot, axes.z), along(eye, axes.z), parallel.distance(), scale)
 }

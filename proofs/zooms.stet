@@ -15,6 +15,7 @@ proof fn ray_goes_forward(axes: Mat3<F64>, pixels: Vec2<F64>, pixel_slope: F64) 
   claim is_near(along(direction, axes.z), -1.0, 0.006)
 }
 
+// Each coordinate of the new eye is near its aim, which is `after` short of the surface.
 proof fn coordinate_stops_short(eye: F64, direction: F64, before: F64, after: F64) {
   require 1e-30 <= after <= 1e31, 0.0 <= before <= 1e31, direction.abs() <= 5e10
 
@@ -44,7 +45,7 @@ proof fn miss_is_small(miss: F64, difference: F64, after: F64) {
   require 1e-30 <= after <= 1e31, miss.abs() <= 3.1 * (1e-4 * after)
   require is_near(miss, difference, 1e-14 * (6e10 * after))
 
-  claim difference.abs() <= 1e-3 * after by { cases miss - difference >= 0.0 }
+  claim difference.abs() <= 1e-3 * after
 }
 
 proof fn depths_add_up(moved: F64, aim: F64, surface: F64, after: F64) {
@@ -57,6 +58,7 @@ proof fn depths_add_up(moved: F64, aim: F64, surface: F64, after: F64) {
   }
 }
 
+// The depth that the view matrix gives the surface is within 1% of `after`.
 proof fn move_stops_short(
   eye: Vec3<F64>,
   direction: Vec3<F64>,
@@ -81,10 +83,7 @@ proof fn move_stops_short(
   coordinate_stops_short(eye.z, direction.z, before, after)
   along_difference(moved, aim, back, 6e10 * after)
   along_is_bounded(moved, back, 6e10 * after)
-  along_is_bounded(aim, back, 6e10 * after)
-  along_is_bounded(moved - aim, back, 1e-4 * after)
   aim_is_short(surface, direction, back, after)
-  along_is_bounded(surface, back, 1.1e9 * after)
   miss_is_small(along(moved - aim, back), along(moved, back) - along(aim, back), after)
   depths_add_up(along(moved, back), along(aim, back), along(surface, back), after)
 }
@@ -98,20 +97,7 @@ proof fn zoomed_in_range(before: F64, factor: Factor, nearest: F64, farthest: F6
   claim if factor >= 1.0 { identical(after, max(before / factor, nearest)) }
 }
 
-proof fn zoomed_is_bounded(
-  before: F64,
-  factor: Factor,
-  nearest: F64,
-  farthest: F64,
-  clearance: F64,
-) {
-  require 0.0 <= before <= 1e31, not (nearest < clearance), 0.0 <= clearance <= farthest <= 1e26
-
-  spec after = zoomed(before, factor, nearest, farthest)
-
-  claim if after >= 0.0 { min(before, clearance) <= after <= max(before, farthest) }
-}
-
+// The code's limits and choice of distance are those of the claims.
 proof fn goal_is_chosen(camera: Camera, point: Vec3<F64>, before: F64, factor: Factor) {
   require 0.0 <= before <= 1e31
 
@@ -129,7 +115,6 @@ proof fn goal_is_chosen(camera: Camera, point: Vec3<F64>, before: F64, factor: F
   }
 
   sizes_are_real(camera)
-  zoomed_is_bounded(before, factor, nearest, camera.farthest(), camera.clearance())
   if before >= nearest { zoomed_in_range(before, factor, nearest, camera.farthest()) }
 }
 
@@ -137,6 +122,7 @@ proof fn margin_is_real(eye: Point, surface: Point) {
   claim 0.0 <= max(surface.max_abs_component(), eye.max_abs_component()) * 1e-9 <= 1e30
 }
 
+// A camera that's already within the margin comes no nearer.
 proof fn eye_stays(
   eye: Point,
   direction: Vec3<F64>,
@@ -156,6 +142,7 @@ proof fn shares_keep_order(a: F64, b: F64) {
   claim 0.99 * a <= 0.99 * b
 }
 
+// This is what the margin is for: `after` is large beside the rounding of any coordinate.
 proof fn margin_outweighs(eye: Vec3<F64>, surface: Vec3<F64>, after: F64) {
   require fits(eye, 1e30), fits(surface, 1e30), 1e-28 <= after <= 1e31
   require max(surface.max_abs_component(), eye.max_abs_component()) * 1e-9 <= after
@@ -207,14 +194,12 @@ proof fn zoom_stops_short(
   margin_is_real(camera.view.position, surface)
   goal_is_chosen(camera, surface, before, factor)
   camera_ray_goes_forward(camera, pixel, ray)
-  prove identical(camera.eye(), camera.view.position)
   prove identical(surface, camera.view.position + ray.direction * before)
   if before >= nearest {
     margin_outweighs(camera.view.position, surface, after)
     move_stops_short(camera.view.position, ray.direction, camera.axes().z, before, after)
     seen_is_along(next, surface)
     prove 0.99 * after <= -next.seen(surface).z <= 1.01 * after
-    prove 0.99 * goal <= -next.seen(surface).z <= 1.01 * goal
     shares_keep_order(camera.clearance(), after)
   } else if factor >= 1.0 {
     eye_stays(camera.view.position, ray.direction, before, factor, nearest, camera.farthest())
