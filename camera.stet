@@ -72,6 +72,9 @@ pub type Camera {
     if fails { identical(self, old self) }
   }
   claim every pub method except [recall, set_style] { @style() == (old self).style() }
+  claim every pub method except [recall, set_projection] {
+    @projection() == (old self).projection()
+  }
   claim every pub method except [resize, set_scene] { @has_surroundings_of(old self) }
   claim every pub method except [frame, grab, recall, set_pivot, set_projection, zoom] {
     identical(@pivot(), (old self).pivot())
