@@ -1,5 +1,3 @@
-import arrays
-
 import ./helpers { is_near }
 
 fn sky(up: Up) -> Vec3<F64> {
@@ -93,8 +91,9 @@ test "the axes are square for the least accurate rotation that a stored view may
   turn: (Angle, Angle),
   roll: Angle,
 ) {
-  unit = Orientation.of_side(:front, :free, :y).turned(turn.0, turn.1).twisted(roll).rotation(:y)
+  var stored =
+    Orientation.of_side(:front, :free, :y).turned(turn.0, turn.1).twisted(roll).rotation(:y)
   stretch = each(1.0 - 4.5e-15, 1.0 + 4.5e-15)
-  stored = Quat { parts: arrays.map(unit.parts, part => part * stretch) }
+  for edit part in stored.parts { part *= stretch }
   expect Rotation.of(stored) is some(rotation) and is_square(Orientation.free(rotation).axes(:y))
 }
