@@ -89,6 +89,13 @@ test "zooming out stops at the farthest distance" {
   expect camera.distance().is_near(20.0 * model.size().length(), 1e-9)
 }
 
+test "a factor of -0 backs all the way out, as 0 does" {
+  var camera = Camera.new(screen, model)
+  camera.set_projection(each(Projection.all))
+  camera.zoom(cursor, none, -0.0)
+  expect camera.distance().is_near(100.0 * model.size().length(), 1e-9)
+}
+
 test "a tiny scene that's far from the origin still leaves room to zoom out" {
   speck = Bounds { low: vec3(1e12, 0.0, 0.0), high: vec3(1e12, 1.0, 0.0) }
   var camera = Camera.new(screen, speck)
