@@ -79,6 +79,12 @@ fn zoomed(distance: F64, factor: Factor, nearest: F64, farthest: F64) -> F64 {
 
   claim if is_real { result <= max(distance, farthest) }
 
+  // Only the limit makes a zoom back out less than it's asked to. This multiplies, so that it can't
+  // share a mistake with the division. The prover follows rounding only for quotients under 1e60.
+  spec is_outward = is_real and distance >= 1e-30 and (factor == 0.0 or 1e-18 <= factor < 1.0)
+
+  claim if is_outward { result >= farthest or result * factor >= 0.999999 * distance }
+
   if factor >= 1.0 {
     min(distance, max(distance / factor, nearest))
   } else {
