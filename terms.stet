@@ -28,6 +28,8 @@ spec fn Camera.zoom_goal(self, before: F64, factor: F64, nearest: F64) -> F64 {
   farthest = @settings.farthest * max(@scene_size(), @clearance())
   if factor >= 1.0 {
     max(before / factor, nearest)
+  } else if factor == 0.0 {
+    max(before, farthest)
   } else {
     max(before, min(before / factor, farthest))
   }

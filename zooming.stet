@@ -88,7 +88,9 @@ fn zoomed(distance: F64, factor: Factor, nearest: F64, farthest: F64) -> F64 {
   if factor >= 1.0 {
     min(distance, max(distance / factor, nearest))
   } else {
-    // Starting from `nearest` lets a camera that's touching a surface get away.
-    max(distance, min(max(distance, nearest) / factor, farthest))
+    proof if is_outward { division_is_undone(max(distance, nearest), factor) }
+
+    // Starting from `nearest` lets a camera that's touching a surface get away. A factor may be -0.
+    max(distance, min(max(distance, nearest) / factor.abs(), farthest))
   }
 }

@@ -88,6 +88,30 @@ proof fn move_stops_short(
   depths_add_up(along(moved, back), along(aim, back), along(surface, back), after)
 }
 
+proof fn quotient_times_factor(length: F64, factor: F64) {
+  require 1e-30 <= length <= 1e40, 1e-18 <= factor < 1.0
+
+  claim 0.999999 * length <= length / factor * factor <= 1.000001 * length
+}
+
+proof fn division_is_undone(length: F64, factor: Factor) {
+  require 1e-30 <= length <= 1e40, factor == 0.0 or 1e-18 <= factor < 1.0
+
+  spec goal = length / factor.abs()
+
+  claim goal >= length
+  claim if factor == 0.0 {
+    goal > 1e40
+  } else {
+    0.999999 * length <= goal * factor <= 1.000001 * length
+  }
+
+  if factor > 0.0 {
+    prove identical(factor.abs(), factor)
+    quotient_times_factor(length, factor)
+  }
+}
+
 proof fn zoomed_in_range(before: F64, factor: Factor, nearest: F64, farthest: F64) {
   require 1e-28 <= nearest <= before <= 1e31, 1e-28 <= farthest <= 1e26
 
