@@ -113,6 +113,17 @@ test "a camera that's touching a surface can only back away" {
   expect (camera.eye() - eye).dot(camera.axes().z) > camera.clearance()
 }
 
+test "a small zoom out doesn't jump after the scene has grown" {
+  (projection, growth) = each((Projection.parallel, 1000.0), (Projection.perspective, 1.9))
+  var camera = Camera.new(screen, model)
+  camera.set_projection(projection)
+  camera.zoom(cursor, depth_of_model(camera), F64.infinity())
+  before = camera.distance()
+  camera.set_scene(Bounds { low: model.low * growth, high: model.high * growth })
+  camera.zoom(cursor, none, 0.99)
+  expect (camera.distance() / before).is_near(1.0 / 0.99, 1e-9)
+}
+
 test "a zoom by a bad factor doesn't even move the pivot" {
   var camera = Camera.new(screen, model)
   before = camera
