@@ -22,10 +22,10 @@ pub fn Camera.zoom(edit self, pixel: Vec2<F64>, depth: F64?, factor: F64) fails 
     @eye() == (old self).eye() or -@seen(@pivot()).z >= 0.99 * @clearance()
   }
 
-  // A parallel view's scale changes by the factor, within the same limits.
+  // A parallel view's scale changes by the factor, within the same limits, wherever it begins.
   claim if succeeds and old @view.lens is :parallel(before) {
-    nearest = (old self).nearest_to((old self).ray(pixel).origin)
-    if before >= nearest { @distance() == (old self).zoom_goal(before, factor, nearest) }
+    nearest = min(before, (old self).nearest_to((old self).ray(pixel).origin))
+    @distance() == (old self).zoom_goal(before, factor, nearest)
   }
 
   claim if succeeds and old @view.lens is :parallel(before) {

@@ -124,6 +124,20 @@ test "a small zoom out doesn't jump after the scene has grown" {
   expect (camera.distance() / before).is_near(1.0 / 0.99, 1e-9)
 }
 
+test "a surface that's drawn shrinks by the factor, however near it is" (gap: u8, share: u8) {
+  var camera = Camera.new(screen, model)
+  camera.set_scene(model.expand(100.0))
+  depth = camera.clip().near * (1.0 + (F64(gap) + 1.0) / 64.0)
+  (point, beside) = (camera.ray(cursor).at(depth), camera.ray(cursor + vec2(10.0, 0.0)).at(depth))
+  camera.set_pivot(point)
+  camera.set_projection(each(Projection.all))
+
+  factor = (F64(share) + 1.0) / 256.0
+  surface: F64? = (camera.eye() - point).dot(camera.axes().z)
+  camera.zoom(cursor, each(surface, none), factor)
+  expect drawn_at(camera, beside).x.is_near(cursor.x + 10.0 * factor, 1e-6)
+}
+
 test "a zoom by a bad factor doesn't even move the pivot" {
   var camera = Camera.new(screen, model)
   before = camera
