@@ -25,6 +25,7 @@
   clearance. In a parallel view, the speed follows the picture's scale.
 - A zoom stops at the clearance, which by default is 1/10,000 of the scene's diagonal, and backs
   away to 100 diagonals. The clearance is never under a billionth of the largest coordinate.
+- A zoom out from a surface that's too near to be drawn starts from the clearance.
 - A new camera is a perspective turntable that frames the scene from the isometric side.
 - The front is seen from +z if y is up, and from -y if z is up. The right side is seen from +x.
 - Framing keeps the orientation, and centers the box. A box smaller than the clearance isn't

@@ -46,11 +46,13 @@ pub fn Camera.zoom(edit self, pixel: Vec2<F64>, depth: F64?, factor: F64) fails 
       }
     }
     :parallel(before) => {
-      after = zoomed(before, checked_factor(factor), @margin_at(ray.origin), @farthest())
+      // This picture is drawn at any scale, so it needs no head start from inside the margin.
+      nearest = min(before, @margin_at(ray.origin))
+      after = zoomed(before, checked_factor(factor), nearest, @farthest())
       sideways = @across_picture(pixel - @viewport / 2.0)
       next.view.position = checked_point(@view.position + sideways * (before - after))
       next.view.lens = :parallel(checked_distance(after))
-      proof goal_is_chosen(self, ray.origin, before, factor)
+      proof scale_is_chosen(self, ray.origin, before, factor)
     }
   }
 
@@ -88,9 +90,11 @@ fn zoomed(distance: F64, factor: Factor, nearest: F64, farthest: F64) -> F64 {
   if factor >= 1.0 {
     min(distance, max(distance / factor, nearest))
   } else {
-    proof if is_outward { division_is_undone(max(distance, nearest), factor) }
+    // Starting from `nearest` lets a camera get away from a surface that's too near to be drawn.
+    start = if 2.0 * distance < nearest { nearest } else { distance }
+    proof if is_outward { division_is_undone(start, factor) }
 
-    // Starting from `nearest` lets a camera that's touching a surface get away. A factor may be -0.
-    max(distance, min(max(distance, nearest) / factor.abs(), farthest))
+    // A factor may be -0.
+    max(distance, min(start / factor.abs(), farthest))
   }
 }

@@ -113,12 +113,33 @@ proof fn division_is_undone(length: F64, factor: Factor) {
 }
 
 proof fn zoomed_in_range(before: F64, factor: Factor, nearest: F64, farthest: F64) {
-  require 1e-28 <= nearest <= before <= 1e31, 1e-28 <= farthest <= 1e26
+  require 1e-30 <= nearest <= before <= 1e31, 1e-28 <= farthest <= 1e26
 
   spec after = zoomed(before, factor, nearest, farthest)
 
   claim nearest <= after <= 1e31
   claim if factor >= 1.0 { identical(after, max(before / factor, nearest)) }
+  claim if factor == 0.0 { identical(after, max(before, farthest)) }
+  claim if 0.0 < factor < 1.0 {
+    identical(after, max(before, min(before / factor, farthest)))
+  }
+
+  prove 2.0 * before >= nearest
+}
+
+// The parallel claims don't suppose that the angles are accurate, so the margin could be NaN.
+proof fn zoomed_without_margin(before: Distance, factor: Factor, nearest: F64, farthest: F64) {
+  require nearest.is_nan(), 1e-28 <= farthest <= 1e26
+
+  spec after = zoomed(before, factor, nearest, farthest)
+
+  claim if factor >= 1.0 { after.is_nan() }
+  claim if factor == 0.0 { identical(after, max(before, farthest)) }
+  claim if 0.0 < factor < 1.0 {
+    identical(after, max(before, min(before / factor, farthest)))
+  }
+
+  if factor == 0.0 { division_is_undone(before, factor) }
 }
 
 // The code's limits and choice of distance are those of the claims.
@@ -129,10 +150,6 @@ proof fn goal_is_chosen(camera: Camera, point: Vec3<F64>, before: F64, factor: F
   spec after = zoomed(before, factor, camera.margin_at(point), camera.farthest())
 
   claim identical(nearest, camera.margin_at(point))
-  claim if after >= 0.0 {
-    min(before, camera.clearance()) <= after <= max(before, camera.farthest())
-  }
-
   claim if before >= nearest {
     identical(after, camera.zoom_goal(before, factor, nearest))
       and 1e-28 <= nearest <= after <= 1e31
@@ -140,6 +157,25 @@ proof fn goal_is_chosen(camera: Camera, point: Vec3<F64>, before: F64, factor: F
 
   sizes_are_real(camera)
   if before >= nearest { zoomed_in_range(before, factor, nearest, camera.farthest()) }
+}
+
+// The same holds of a parallel view, wherever it begins.
+proof fn scale_is_chosen(camera: Camera, point: Vec3<F64>, before: Distance, factor: Factor) {
+  spec nearest = min(before, camera.nearest_to(point))
+  spec after = zoomed(before, factor, min(before, camera.margin_at(point)), camera.farthest())
+
+  claim if after >= 0.0 {
+    after == camera.zoom_goal(before, factor, nearest)
+      and min(before, camera.clearance()) <= after <= max(before, camera.farthest())
+  }
+
+  sizes_are_real(camera)
+  prove identical(camera.nearest_to(point), camera.margin_at(point))
+  if before >= nearest {
+    zoomed_in_range(before, factor, nearest, camera.farthest())
+  } else {
+    zoomed_without_margin(before, factor, nearest, camera.farthest())
+  }
 }
 
 proof fn margin_is_real(eye: Point, surface: Point) {
