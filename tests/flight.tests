@@ -172,6 +172,20 @@ test "flying across a parallel view leaves the pivot on the model" {
   expect viewer.camera.pivot() == Vec3.zero()
 }
 
+test "flying after a tap on the background keeps the pivot" {
+  var viewer = Viewer.of_cube()
+  viewer.send([:move(0, screen / 2.0), :press(1, vec2(5.0, 5.0), :orbit), :release(1)])
+  viewer.send([:key_down(:backward), :tick(20ms)])
+  expect viewer.camera.pivot() == Vec3.zero()
+}
+
+test "flying after a drag that ended outside the viewport keeps the pivot" {
+  var viewer = Viewer.of_cube()
+  viewer.send([:wheel(screen / 2.0, 10.0), :press(0, screen / 2.0, :zoom)])
+  viewer.send([:move(0, vec2(1500.0, 300.0)), :release(0), :key_down(:backward), :tick(20ms)])
+  expect is_near(viewer.camera.pivot(), vec3(0.0, 0.0, 1.0))
+}
+
 // One tick of flight, with the cursor so many pixels from the picture's center.
 data Leg { key: Key, milliseconds: u8, x: i8, y: i8 }
 
