@@ -3,7 +3,7 @@
 import vectors { Vec2, vec2 }
 
 import ../camera { Projection }
-import ../controls { Event, Probe }
+import ../controls { Drag, Event, Probe }
 import ../helpers { Viewer, screen }
 
 const first = vec2(380.0, 320.0)
@@ -39,6 +39,28 @@ test "a pinch asks once, about the pixel between the fingers" {
 test "flight asks about the cursor, or the picture's center until there is one" {
   expect asked_by_last([:move(0, first), :key_down(:left), :tick(1s)]) == [first]
   expect asked_by_last([:key_down(:left), :tick(1s)]) == [screen / 2.0]
+}
+
+// A pointer's use of a pixel. The pixels are 100 apart, and run from outside each edge.
+type Gesture = hover | tap(Drag) | wheel | magnify
+type GridLine = Int where -1 <= it <= 9
+data Visit { gesture: Gesture, x: GridLine, y: GridLine }
+
+test "flight asks about where a pointer last was, if that's in the picture" (visits: List<Visit>) {
+  var events = List<Event>(), expected: List<Vec2<F64>> = [screen / 2.0]
+  for visit in visits {
+    pixel = vec2(F64(visit.x), F64(visit.y)) * 100.0
+    match visit.gesture {
+      :hover => events.push(:move(0, pixel))
+      :tap(drag) => events.extend([:press(0, pixel, drag), :release(0)])
+      :wheel => events.push(:wheel(pixel, 0.1))
+      :magnify => events.push(:magnify(pixel, 0.9))
+    }
+
+    expected = if 0 <= visit.x < 8 and 0 <= visit.y < 6 { [pixel] } else { [] }
+  }
+
+  expect asked_by_last(events + [:key_down(:left), :tick(1s)]) == expected
 }
 
 test "an event that needs no depth doesn't ask" {
