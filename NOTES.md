@@ -19,6 +19,8 @@
   surface's.
 - Flight leaves the pivot where it is in the world, even behind the camera. With the cursor over a
   surface and no drag going on, that point becomes the pivot. Flight passes through surfaces.
+- The cursor is at the pixel of the last event that had one, or at the picture's center before any
+  has. Outside the viewport, flight takes it to be over empty space.
 - In perspective, flight's speed is scaled to the straight-line distance from the eye to the pivot.
   By default that counts as at most 100 diagonals of the scene, and forward or backward as at least
   1/100 of one. For a pivot that's behind the camera or too near to be drawn, it's at least the

@@ -31,6 +31,13 @@ pub type Event =
   // Lets go of everything. Send it when the window loses the focus.
   | cancel
 
+fn Event.pixel(self) -> Vec2<F64>? {
+  match self {
+    :press(_, pixel, _) | :move(_, pixel) | :wheel(pixel, _) | :magnify(pixel, _) => pixel
+    :release(_) | :key_down(_) | :key_up(_) | :tick(_) | :cancel => none
+  }
+}
+
 pub type FlightSpeed = F64 where 0.0 <= it <= 1000.0
 pub type OrbitSpeed = F64 where -3600.0 <= it <= 3600.0
 pub type ZoomSpeed = F64 where 0.001 <= it <= 1000.0
@@ -63,7 +70,7 @@ pub type Controls {
   contacts: List<Contact> = [],
   keys: Set<Key> = Set(),
 
-  // Where a pointer last moved to, whether or not it was pressed.
+  // Where a pointer last was, whether or not it was pressed.
   cursor: Pixel? = none,
 }
 
@@ -87,6 +94,7 @@ pub fn Controls.handle(edit self, edit camera: Camera, event: Event, depth_at: f
 }
 
 fn Controls.apply(edit self, edit camera: Camera, event: Event, depth_at: fn(Probe) -> F64?) {
+  if event.pixel() is some(pixel) { @cursor = checked_pixel(pixel) }
   match event {
     :press(pointer, pixel, drag) => {
       start = checked_pixel(pixel)
@@ -119,7 +127,6 @@ fn Controls.move(
   pixel: Pixel,
   depth_at: fn(Probe) -> F64?,
 ) {
-  @cursor = pixel
   index = @contacts.find_where(contact => contact.pointer == pointer) else return
   contact = @contacts[index]
   if @contacts.size == 1 {
@@ -152,8 +159,9 @@ fn Controls.fly(self, edit camera: Camera, elapsed: Duration, depth_at: fn(Probe
 
   // A drag keeps the pivot that it began with. Empty space isn't grabbed, since that would move a
   // pivot that's behind the camera.
-  if @contacts.is_empty() {
-    cursor = @cursor else { camera.viewport / 2.0 }
+  cursor = @cursor else { camera.viewport / 2.0 }
+  is_in_picture = 0.0 <= cursor.x < camera.viewport.x and 0.0 <= cursor.y < camera.viewport.y
+  if @contacts.is_empty() and is_in_picture {
     if depth_under(camera, cursor, depth_at) is some(depth) { camera.grab(cursor, depth) }
   }
 
