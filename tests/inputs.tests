@@ -101,3 +101,10 @@ test "an event with a bad number is refused, even if it would move nothing" {
   expect viewer.send([each(Event.wheel(screen, nan), :magnify(screen, nan))]) fails :bad_factor
   expect viewer.send([:tick(0s - 1s)]) fails :bad_time
 }
+
+test "a wheel's NaN is refused even if the wheel's speed is 1" {
+  var viewer = Viewer.new()
+  viewer.controls.speeds.wheel_zoom = 1.0
+  expect viewer.send([:wheel(screen / 2.0, F64.nan())]) fails :bad_factor
+  expect viewer.camera.pivot() == model.center()
+}
