@@ -38,6 +38,15 @@ fn Event.pixel(self) -> Vec2<F64>? {
   }
 }
 
+spec fn Event.has_nan(self) -> Bool {
+  match self {
+    :press(_, pixel, _) | :move(_, pixel) => pixel.x.is_nan() or pixel.y.is_nan()
+    :wheel(pixel, amount) | :magnify(pixel, amount) =>
+      pixel.x.is_nan() or pixel.y.is_nan() or amount.is_nan()
+    :release(_) | :key_down(_) | :key_up(_) | :tick(_) | :cancel => false
+  }
+}
+
 pub type FlightSpeed = F64 where 0.0 <= it <= 1000.0
 pub type OrbitSpeed = F64 where -3600.0 <= it <= 3600.0
 pub type ZoomSpeed = F64 where 0.001 <= it <= 1000.0
@@ -84,6 +93,7 @@ pub fn Controls.is_flying(self) -> Bool { @heading() is not none }
 pub fn Controls.handle(edit self, edit camera: Camera, event: Event, depth_at: fn(Probe) -> F64?)
     fails Problem {
   claim if fails { identical(self, old self) and identical(camera, old camera) }
+  claim if event.has_nan() { fails }
   claim camera.style() == (old camera).style()
 
   // An event may take several moves, and a late one may fail.
