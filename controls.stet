@@ -114,7 +114,11 @@ fn Controls.apply(edit self, edit camera: Camera, event: Event, depth_at: fn(Pro
     }
     :move(pointer, pixel) => @move(edit camera, pointer, checked_pixel(pixel), depth_at)
     :release(pointer) => @release(pointer)
-    :wheel(pixel, notches) => zoom_at(edit camera, pixel, @speeds.wheel_zoom.pow(notches), depth_at)
+    :wheel(pixel, notches) => {
+      // 1 to the power of NaN is 1, which the zoom would accept.
+      if notches.is_nan() { fail Problem.bad_factor }
+      zoom_at(edit camera, pixel, @speeds.wheel_zoom.pow(notches), depth_at)
+    }
     :magnify(pixel, factor) => zoom_at(edit camera, pixel, factor, depth_at)
     :key_down(key) => @keys.add(key)
     :key_up(key) => _ = @keys.swap_remove(key)

@@ -6,6 +6,7 @@ part of camera
 // is that surface's, which becomes the pivot. Over empty space it's none, and the pivot's is used.
 pub fn Camera.zoom(edit self, pixel: Vec2<F64>, depth: F64?, factor: F64) fails Problem {
   claim identical(@view.orientation, old @view.orientation)
+  claim if not (factor >= 0.0) { fails }
   claim if succeeds and depth is some(before) {
     identical(@pivot(), (old self).ray(pixel).at(before))
   }
