@@ -1,4 +1,4 @@
-import vectors { vec2 }
+import vectors { vec2, vec3 }
 
 import ../camera { Camera, Projection, Settings }
 import ../helpers { corners_of, drawn_at, is_near, model, screen }
@@ -17,6 +17,10 @@ test "a ray's points are drawn at its pixel and depth" (x: i16, y: i16, settings
 test "a point behind the eye has no pixel" {
   camera = Camera.new(screen, model)
   expect camera.pixel_of(camera.eye() + camera.axes().z) is none
+}
+
+test "a point at infinity has no pixel" {
+  expect Camera.new(screen, model).pixel_of(vec3(-F64.infinity(), 0.0, 0.0)) is none
 }
 
 test "the depth buffer leads back to the point that was drawn" {
