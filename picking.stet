@@ -16,14 +16,15 @@ pub fn Camera.ray(self, pixel: Vec2<F64>) -> Ray fails Problem {
 }
 
 // Returns where `point` is drawn, which may be outside the viewport. Returns none if it isn't in
-// front of the eye.
+// front of the eye, or if its pixel wouldn't be finite.
 pub fn Camera.pixel_of(self, point: Vec3<F64>) -> Vec2<F64>? {
   claim if result is some(pixel) { pixel.is_finite() }
 
   local = @axes().transpose().apply(point - @eye())
   if not (local.z < 0.0) { return none }
   scale = if @view.lens is :parallel(distance) { distance } else { -local.z }
-  @viewport / 2.0 + Vec2 { x: local.x, y: -local.y } / (@pixel_slope() * scale)
+  pixel = @viewport / 2.0 + Vec2 { x: local.x, y: -local.y } / (@pixel_slope() * scale)
+  if pixel.is_finite() { pixel } else { none }
 }
 
 // Returns the point that this camera drew at `pixel`, given the depth buffer's value there. Returns
