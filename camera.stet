@@ -14,7 +14,7 @@ import ./inputs {
   Depth, Distance, Extent, Factor, Pixel, Point, Problem, Viewport, checked_angle, checked_box,
   checked_depth, checked_distance, checked_factor, checked_pixel, checked_point, checked_viewport,
 }
-import ./orientation { Orientation, Side, Style, Up }
+import ./orientation { Angle, Orientation, Side, Style, Up }
 import ./proofs/rounding {
   along, along_difference, along_is_bounded, are_square, eye_has_room, fits, is_near, is_scale,
   is_unit, largest_bounds, times_nearly_one, slide_across, slide_along, slide_fits,

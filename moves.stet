@@ -50,6 +50,11 @@ fn Camera.pivot_depth(self) -> F64? {
 // Turns the model about the pivot, so that its near side goes `right` and `down` by so many
 // degrees. The pivot stays at the same place in the picture.
 pub fn Camera.orbit(edit self, right: F64, down: F64) fails Problem {
+  // So what's proved of `turned`, such as that a turntable stops at a pole, holds of the camera.
+  claim if succeeds and Angle.of(right) is some(across) and Angle.of(down) is some(tilt) {
+    identical(@view.orientation, (old @view.orientation).turned(across, tilt))
+  }
+
   @swing(@view.pivot, @view.orientation.turned(checked_angle(right), checked_angle(down)))
 }
 

@@ -1,7 +1,23 @@
 // Rules that take several calls to state, or a particular closure. Nothing calls these functions.
 
+import vectors { Vec2 }
+
 import ./camera { Camera }
-import ./controls { Controls }
+import ./controls { Controls, Drag }
+
+// A press is how a user chooses a pivot. It never shifts the picture, whatever is under it.
+pub fn press_anywhere(
+  edit controls: Controls,
+  edit camera: Camera,
+  pointer: Int,
+  pixel: Vec2<F64>,
+  drag: Drag,
+  depth: F64?,
+) {
+  claim camera.has_picture_of(old camera)
+
+  controls.handle(edit camera, :press(pointer, pixel, drag), _ => depth)
+}
 
 // Flying over empty space never moves the pivot, whichever keys and pointers are held.
 pub fn fly_over_empty_space(edit controls: Controls, edit camera: Camera, elapsed: Duration) {

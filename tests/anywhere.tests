@@ -1,0 +1,49 @@
+// Rules that the proofs stop short of, tried on cameras of every scale, setting and direction.
+
+import json
+import orbit { Camera, DepthRange, Projection, Settings, Style, View }
+import vectors { vec2, vec3 }
+
+import ../helpers { AnyBox, Number, screen }
+
+const cursor = vec2(650.0, 120.0)
+
+data AnyCamera { scene: AnyBox, settings: Settings, style: Style, turn: (i16, i16), zoom: Number }
+
+fn AnyCamera.in_projection(self, projection: Projection) -> Camera {
+  var camera = Camera.new(screen, @scene.bounds(), @settings)
+  camera.set_style(@style)
+  camera.set_projection(projection)
+  camera.zoom(cursor, none, @zoom.value().abs())
+  camera.orbit(F64(@turn.0), F64(@turn.1))
+  camera
+}
+
+test "the projection matrix's depth runs from the near plane to the far one" (start: AnyCamera) {
+  camera = start.in_projection(each(Projection.all))
+  (range, nearest) = each((DepthRange.zero_to_one, 0.0), (DepthRange.minus_one_to_one, -1.0))
+  for (depth, expected) in [(camera.clip().near, nearest), (camera.clip().far, 1.0)] {
+    device = camera.projection_matrix(range).project(vec3(0.0, 0.0, -depth))
+    expect device is some(at) and (at.z - expected).abs() < 1e-14
+  }
+}
+
+test "a zoom over empty space keeps the pivot, and stops short of its depth" (
+  start: AnyCamera,
+  factors: [Number],
+) {
+  var camera = start.in_projection(:perspective)
+  pivot = camera.pivot()
+  for factor in factors {
+    camera.zoom(cursor, none, factor.value().abs())
+    expect camera.pivot() == pivot
+    expect -camera.view_matrix().transform_point(pivot).z >= 0.99 * camera.clearance()
+  }
+}
+
+test "any view comes back from JSON with the same picture" (start: AnyCamera) {
+  first = start.in_projection(each(Projection.all))
+  var second = Camera.new(screen, first.scene, start.settings)
+  second.recall(json.decode<View>(json.encode(first.save())))
+  expect second == first
+}
