@@ -76,6 +76,10 @@ pub type Camera {
     @projection() == (old self).projection()
   }
   claim every pub method except [resize, set_scene] { @has_surroundings_of(old self) }
+  claim every pub method except [recall] {
+    @view.up == (old @view.up) and identical(@view.field_of_view, old @view.field_of_view)
+  }
+  claim every pub method except [frame, recall] { identical(@view.framed, old @view.framed) }
   claim every pub method except [frame, grab, recall, set_pivot, set_projection, zoom] {
     identical(@pivot(), (old self).pivot())
   }
@@ -112,11 +116,19 @@ pub fn Camera.new(
 
 // The picture's height shows what it did before, and a wider viewport shows more at the sides.
 pub fn Camera.resize(edit self, viewport: Vec2<F64>) fails Problem {
+  claim if succeeds { identical(@viewport, viewport) }
+  claim identical(self, Camera { ..old self, viewport: @viewport })
+
   @viewport = checked_viewport(viewport)
 }
 
 // Says that what's drawn has changed. This moves the clip planes, and not the picture.
-pub fn Camera.set_scene(edit self, scene: Bounds<F64>) fails Problem { @scene = checked_box(scene) }
+pub fn Camera.set_scene(edit self, scene: Bounds<F64>) fails Problem {
+  claim if succeeds { identical(@scene, scene) }
+  claim identical(self, Camera { ..old self, scene: @scene })
+
+  @scene = checked_box(scene)
+}
 
 pub fn Camera.save(self) -> View { @view }
 

@@ -56,6 +56,13 @@ test "letting go of one key leaves the others held" {
   expect is_near(viewer.camera.eye(), before.eye() + vec3(0.0, before.distance(), 0.0))
 }
 
+test "using the pointer doesn't let go of a key" {
+  var viewer = facing_front()
+  viewer.send([:key_down(:up), :press(0, screen / 2.0, :orbit), :move(0, screen), :release(0)])
+  viewer.send([:wheel(screen / 2.0, 1.0), :magnify(screen / 2.0, 2.0)])
+  expect viewer.controls.is_flying()
+}
+
 test "flight slows toward the surface under the cursor, and then passes through" {
   var viewer = facing_front()
   gap = viewer.camera.eye().z - model.high.z
