@@ -1,5 +1,24 @@
 # Notes
 
+## Open questions
+1. Should a pinch's slide stop at a surface? Its zoom does, but it also pans, and nothing stops a
+   pan. So spreading two fingers on a floor that's seen at a shallow angle takes the eye under the
+   floor, if the point between them crosses the floor's horizon. Stopping that needs more from the
+   caller than a depth, such as the surface's normal.
+2. Should a close-up stay visible when the scene grows? The near plane follows the scene's size. So
+   after a zoom all the way in, a `set_scene` of more than twice the size clips that surface until
+   the user backs out. A small framed box or a recalled close-up can be clipped in the same way. The
+   alternative is for a view to keep its own near plane, which costs depth precision and changes
+   the saved form.
+3. Should a zoom always be able to back out to where framing put the camera? It stops at 100
+   diagonals of the scene. Framing stands farther off for a box that's far larger than the scene, or
+   a field of view near 1 degree in a tall window, and after a zoom in only `frame` or `recall` gets
+   back there. The alternative is a limit that grows to fit the framed box.
+4. Should a very distant surface become the pivot? Any may, even one on the horizon, and then the
+   least drag throws the model out of the picture. At 1e15 times the model's distance, rounding
+   shifts it even in an orbit by 0 or a change to the free style. The alternative is to treat what's
+   beyond the far plane as empty space.
+
 ## Rules that must always hold
 1. Choosing a new pivot never shifts the picture.
 2. A turntable never flips over a pole.
@@ -16,7 +35,7 @@
 ## Other rules
 - Pressing or zooming with the pointer over a surface makes that point the pivot. Over empty space
   the pivot stays, unless it's behind a perspective camera, and its depth stands in for the
-  surface's.
+  surface's. A second finger's press doesn't choose a pivot.
 - Flight leaves the pivot where it is in the world, even behind the camera. With the cursor over a
   surface and no drag going on, that point becomes the pivot. Flight passes through surfaces.
 - The cursor is at the pixel of the last event that had one, or at the picture's center before any
@@ -24,9 +43,10 @@
 - In perspective, flight's speed is scaled to the straight-line distance from the eye to the pivot.
   By default that counts as at most 100 diagonals of the scene, and forward or backward as at least
   1/100 of one. For a pivot that's behind the camera or too near to be drawn, it's at least the
-  clearance. In a parallel view, the speed follows the picture's scale.
+  clearance. In a parallel view, the speed follows the picture's scale, up to the same 100 diagonals.
 - A zoom stops at the clearance, which by default is 1/10,000 of the scene's diagonal, and backs
   away to 100 diagonals. The clearance is never under a billionth of the largest coordinate.
+- Only zooming in is stopped by a surface. An orbit, a pan or a zoom out passes through one.
 - A zoom out from a surface that's too near to be drawn starts from the clearance.
 - A new camera is a perspective turntable that frames the scene from the isometric side.
 - The front is seen from +z if y is up, and from -y if z is up. The right side is seen from +x.
