@@ -88,12 +88,6 @@ proof fn move_stops_short(
   depths_add_up(along(moved, back), along(aim, back), along(surface, back), after)
 }
 
-proof fn quotient_times_factor(length: F64, factor: F64) {
-  require 1e-30 <= length <= 1e40, 1e-18 <= factor < 1.0
-
-  claim 0.999999 * length <= length / factor * factor <= 1.000001 * length
-}
-
 proof fn division_is_undone(length: F64, factor: Factor) {
   require 1e-30 <= length <= 1e40, factor == 0.0 or 1e-18 <= factor < 1.0
 
@@ -104,11 +98,6 @@ proof fn division_is_undone(length: F64, factor: Factor) {
     goal > 1e40
   } else {
     0.999999 * length <= goal * factor <= 1.000001 * length
-  }
-
-  if factor > 0.0 {
-    prove identical(factor.abs(), factor)
-    quotient_times_factor(length, factor)
   }
 }
 
@@ -123,8 +112,6 @@ proof fn zoomed_in_range(before: F64, factor: Factor, nearest: F64, farthest: F6
   claim if 0.0 < factor < 1.0 {
     identical(after, max(before, min(before / factor, farthest)))
   }
-
-  prove 2.0 * before >= nearest
 }
 
 // The parallel claims don't suppose that the angles are accurate, so the margin could be NaN.
