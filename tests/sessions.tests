@@ -1,6 +1,8 @@
 // Plays generated sessions through the public module, and checks the rules wherever they end up.
 
-import orbit { Camera, Controls, Drag, Event, Key, Projection, Settings, Side, Style, Viewport }
+import orbit {
+  Camera, Controls, Drag, Event, Key, Projection, Settings, Side, Style, View, Viewport,
+}
 import vectors { Vec2, vec2, vec3 }
 
 import ../helpers { AnyBox, Number, drawn_at, is_near, model, screen, shows }
@@ -83,6 +85,19 @@ test "the rules hold after every step of a session" (
     expect camera.view_matrix() == start.view_matrix()
     expect camera.projection_matrix() == start.projection_matrix()
   }
+}
+
+test "any view that could be stored gives a camera that works" (
+  view: View,
+  scene: AnyBox,
+  viewport: Viewport,
+) {
+  var camera = Camera.new(viewport, scene.bounds())
+  camera.recall(view)
+  expect has_finite_matrices(camera) and camera.pose().at.is_finite()
+  expect camera.ray(vec2(1e9, -1e9)) succeeds
+  camera.frame(scene.bounds())
+  expect shows(camera, scene.bounds())
 }
 
 test "a long drag doesn't drift off its pivot" {
