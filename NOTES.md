@@ -1,23 +1,13 @@
 # Notes
 
 ## Open questions
-1. Should a pinch's slide stop at a surface? Its zoom does, but it also pans, and nothing stops a
-   pan. So spreading two fingers on a floor that's seen at a shallow angle takes the eye under the
-   floor, if the point between them crosses the floor's horizon. Stopping that needs more from the
-   caller than a depth, such as the surface's normal.
-2. Should a close-up stay visible when the scene grows? The near plane follows the scene's size. So
-   after a zoom all the way in, a `set_scene` of more than twice the size clips that surface until
-   the user backs out. A small framed box or a recalled close-up can be clipped in the same way. The
-   alternative is for a view to keep its own near plane, which costs depth precision and changes
-   the saved form.
-3. Should a zoom always be able to back out to where framing put the camera? It stops at 100
-   diagonals of the scene. Framing stands farther off for a box that's far larger than the scene, or
-   a field of view near 1 degree in a tall window, and after a zoom in only `frame` or `recall` gets
-   back there. The alternative is a limit that grows to fit the framed box.
-4. Should a very distant surface become the pivot? Any may, even one on the horizon, and then the
-   least drag throws the model out of the picture. At 1e15 times the model's distance, rounding
-   shifts it even in an orbit by 0 or a change to the free style. The alternative is to treat what's
-   beyond the far plane as empty space.
+1. Should a call that happens to change nothing stop a glide? Today it does, as with `set_style` to
+   the current style, or a twist of a turntable. Otherwise a user who chose perspective on the way
+   to a parallel view would still end up in parallel. The cost is that an app can't repeat such a
+   call on every frame.
+2. Should a stopped glide go back to the style and projection that it began with? It stops "where it
+   is", so a turntable stays free if it was on its way to a free view, and a parallel camera stays
+   in perspective. A glide to a box that replaces it keeps those too. Going back would be a jump.
 
 ## Rules that must always hold
 1. Choosing a new pivot never shifts the picture.
@@ -31,6 +21,11 @@
 8. Flying over empty space never moves the pivot.
 9. Switching to parallel and straight back leaves the picture as it was, but for rounding, wherever
    the pivot is.
+10. A glide that isn't stopped ends on exactly the view that the jump would have given.
+11. A glide between turntables stays level and upright all the way, and never goes over a pole.
+12. If both ends of a glide face the same way in the same projection, and the viewport and scene
+    don't change, any point within the picture's edges at both ends stays within them all the way,
+    but for rounding. Facing the same way includes which way is up in the picture.
 
 ## Other rules
 - Pressing or zooming with the pointer over a surface makes that point the pivot. Over empty space
@@ -46,7 +41,8 @@
   clearance. In a parallel view, the speed follows the picture's scale, up to the same 100 diagonals.
 - A zoom stops at the clearance, which by default is 1/10,000 of the scene's diagonal, and backs
   away to 100 diagonals. The clearance is never under a billionth of the largest coordinate.
-- Only zooming in is stopped by a surface. An orbit, a pan or a zoom out passes through one.
+- Only zooming in is stopped by a surface. An orbit, a pan, a pinch's slide, a zoom out or a glide
+  passes through one.
 - A zoom out from a surface that's too near to be drawn starts from the clearance.
 - A new camera is a perspective turntable that frames the scene from the isometric side.
 - The front is seen from +z if y is up, and from -y if z is up. The right side is seen from +x.
@@ -63,3 +59,31 @@
 - Boxes must be within 1e18 of the origin and the camera within 1e30, and a viewport's sides are 1
   to 1e6 pixels, so that no arithmetic overflows. A switch to parallel is refused if putting the
   pivot straight ahead would take it beyond 1e30.
+
+## Other rules, of glides
+- A glide goes to a saved view, or to a box, optionally from a side. The jump to a box is that
+  standard view and then framing, from the view that the glide began with, for the viewport and
+  scene on arrival.
+- Starting moves nothing, and lets go of held pointers and keys. A negative duration is refused, and
+  so is a goal whose jump would be, such as a bad box.
+- A glide arrives at once if its duration is 0, or its view has another up axis or field of view.
+  Otherwise the tick that reaches or passes the duration arrives. At share t of the duration,
+  progress is 3t² − 2t³. A tick of no time moves nothing.
+- A view's distance is the one that pans are scaled to. Its focus is the middle of its picture at
+  the pivot's depth. A pivot that can't be drawn counts as straight ahead.
+- The distance changes by equal factors for equal progress. The focus moves in a straight line, and
+  has covered the same share of its way as the distance has of its change, or the progress if the
+  distances are equal. The camera looks at the focus from that distance, and the focus is the pivot.
+- Between turntables, heading and tilt change in step with progress, and the heading takes the
+  shorter way. A half turn, to within 1e-12 degrees of rounding, goes counterclockwise seen from
+  above. If either end is free, the camera is free on the way, and makes one shortest rotation.
+- If the projections differ, the camera travels in perspective, and switches at the parallel end.
+- A glide asks for no depths.
+- A press, the wheel, a magnify, a key going down or any call that can change the view stops a glide
+  where it is. A new glide starts from there. Hovering, releases, a cancel, a resize, a new scene
+  and anything refused leave it running. A view saved on the way is still.
+- If a resize or a new scene changes a glide's end, the next tick is on the path to the new end, so
+  the camera may skip.
+- On the way, the clip planes take in the framed boxes of both ends. After a stop they still do,
+  until the next framing or recall.
+- While its path is beyond 1e30, the camera waits where it is, and the glide still arrives on time.
