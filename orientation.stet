@@ -19,6 +19,9 @@ pub type Pitch = F64 where -90.0 <= it <= 90.0
 // An amount to turn by. Beyond this range, an F64 can't tell one degree from the next.
 pub type Angle = F64 where -1e15 <= it <= 1e15
 
+// How much of a change has been made.
+pub type Progress = F64 where 0.0 <= it <= 1.0
+
 pub type Rotation = Quat<F64> where (it.parts.sum(part => part * part) - 1.0).abs() <= 1e-14
 
 // A turntable keeps its angles, and not a rotation, so that it has a heading even at a pole.
@@ -126,6 +129,25 @@ pub fn Orientation.in_style(self, style: Style, up: Up) -> Orientation {
     :turntable => leveled(@axes(up), up)
     :free => :free(normalized(@rotation(up)))
   }
+}
+
+// Returns the orientation that's part of the way to `goal`. It's free unless both are turntables.
+pub fn Orientation.toward(self, goal: Orientation, progress: Progress, up: Up) -> Orientation {
+  if self is :turntable(yaw, pitch) and goal is :turntable(goal_yaw, goal_pitch) {
+    heading = wrapped(yaw + shorter_turn(yaw, goal_yaw) * progress)
+    tilt = pitch + (goal_pitch - pitch) * progress
+
+    // Rounding could carry the tilt just past its goal, which may be a pole.
+    :turntable(heading, tilt.clamp(min(pitch, goal_pitch), max(pitch, goal_pitch)))
+  } else {
+    :free(normalized(@rotation(up).slerp(goal.rotation(up), progress)))
+  }
+}
+
+// A half turn is counterclockwise, even if rounding has left the headings not quite opposite.
+fn shorter_turn(from: Yaw, to: Yaw) -> F64 {
+  counterclockwise = (to - from).floor_mod(360.0)
+  if counterclockwise <= 180.0 + 1e-12 { counterclockwise } else { counterclockwise - 360.0 }
 }
 
 fn leveled(axes: Mat3<F64>, up: Up) -> Orientation {

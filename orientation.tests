@@ -97,3 +97,58 @@ test "the axes are square for the least accurate rotation that a stored view may
   for edit part in stored.parts { part *= stretch }
   expect Rotation.of(stored) is some(rotation) and is_square(Orientation.free(rotation).axes(:y))
 }
+
+test "a heading goes the shorter way, and counterclockwise for a half turn" {
+  (from, to, middle) = each(
+    (170.0, -170.0, 180.0),
+    (-170.0, 170.0, 180.0),
+    (350.0, -350.0, 0.0),
+    (-360.0, 360.0, 0.0),
+    (0.0, 180.0, 90.0),
+    (0.0, -180.0, 90.0),
+    (180.0, 0.0, 270.0),
+    (90.0, -90.0, 180.0),
+    (0.0, 180.000002, -89.999999),
+  )
+
+  halfway = Orientation.turntable(from, 10.0).toward(:turntable(to, 50.0), 0.5, :y)
+  expect is_same(halfway.axes(:y), Orientation.turntable(middle, 30.0).axes(:y))
+}
+
+test "an orbit of 180 degrees counts as a half turn from any heading" {
+  for tenths in -3600..=3600 by 7 {
+    from = Orientation.turntable(F64(tenths) / 10.0, 0.0)
+    for right in [180.0, -180.0] {
+      halfway = from.toward(from.turned(right, 0.0), 0.5, :y)
+      expect is_near(halfway.axes(:y).z, from.axes(:y).x)
+    }
+  }
+}
+
+test "rounding doesn't carry a tilt past a pole" {
+  pole = each(90.0, -90.0)
+  for tenths in -900..=900 {
+    end = Orientation.turntable(0.0, F64(tenths) / 10.0).toward(:turntable(0.0, pole), 1.0, :y)
+    expect end is :turntable(_, pitch) and pitch.abs() <= 90.0 and pitch.is_near(pole, 1e-12)
+  }
+}
+
+fn angle_between(a: Orientation, b: Orientation, up: Up) -> F64 {
+  a.rotation(up).inverse().times(b.rotation(up)).to_rotation_vector().length()
+}
+
+test "a free end makes one shortest rotation, in step with progress" (
+  up: Up,
+  other: Orientation,
+  turn: (i16, i16, i16),
+  progress: Progress,
+) {
+  front = Orientation.of_side(:front, :free, up)
+  free = front.turned(F64(turn.0), F64(turn.1)).twisted(F64(turn.2))
+  (from, to) = each((free, other), (other, free), (free, free), (free, free.turned(180.0, 0.0)))
+  between = from.toward(to, progress, up)
+  whole = angle_between(from, to, up)
+  expect between.style() == :free
+  expect angle_between(from, between, up).is_near(whole * progress, 1e-9)
+  expect angle_between(between, to, up).is_near(whole * (1.0 - progress), 1e-9)
+}
