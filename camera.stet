@@ -1,7 +1,7 @@
 // A camera's state. Its parts work out the picture that it sees, and change it. A method that
 // changes a camera checks everything first, so one that fails leaves it as it was.
 
-part flight, framing, lens, moves, picking, picture, terms, zooming
+part flight, framing, gliding, lens, moves, picking, picture, terms, zooming
 part proofs/clipping, proofs/corners, proofs/fitting, proofs/frames
 part proofs/pictures, proofs/planes, proofs/switches, proofs/zooms
 
@@ -14,7 +14,7 @@ import ./inputs {
   Depth, Distance, Extent, Factor, Pixel, Point, Problem, Viewport, checked_angle, checked_box,
   checked_depth, checked_distance, checked_factor, checked_pixel, checked_point, checked_viewport,
 }
-import ./orientation { Angle, Orientation, Side, Style, Up }
+import ./orientation { Angle, Orientation, Progress, Side, Style, Up }
 import ./proofs/rounding {
   along, along_difference, along_is_bounded, are_square, eye_has_room, fits, is_near, is_scale,
   is_unit, largest_bounds, times_nearly_one, slide_across, slide_along, slide_fits,
@@ -67,22 +67,34 @@ pub type Camera {
   pub readonly viewport: Viewport,
   pub readonly scene: Extent,
   settings: Settings,
+  glide: Glide? = none,
 }
   claim every pub method {
     if fails { identical(self, old self) }
   }
-  claim every pub method except [recall, set_style] { @style() == (old self).style() }
-  claim every pub method except [recall, set_projection] {
+  claim every pub method except [recall, set_style, start_glide, advance_glide] {
+    @style() == (old self).style()
+  }
+  claim every pub method except [recall, set_projection, start_glide, advance_glide] {
     @projection() == (old self).projection()
   }
   claim every pub method except [resize, set_scene] { @has_surroundings_of(old self) }
-  claim every pub method except [recall] {
+  claim every pub method except [recall, start_glide, advance_glide] {
     @view.up == (old @view.up) and identical(@view.field_of_view, old @view.field_of_view)
   }
-  claim every pub method except [frame, recall] { identical(@view.framed, old @view.framed) }
-  claim every pub method except [frame, grab, recall, set_pivot, set_projection, zoom] {
-    identical(@pivot(), (old self).pivot())
+  claim every pub method except [frame, recall, start_glide, advance_glide] {
+    identical(@view.framed, old @view.framed)
   }
+  claim every pub method except [
+    frame,
+    grab,
+    recall,
+    set_pivot,
+    set_projection,
+    zoom,
+    start_glide,
+    advance_glide,
+  ] { identical(@pivot(), (old self).pivot()) }
 
 // Whether the cameras agree on all that a View leaves out.
 spec fn Camera.has_surroundings_of(self, other: Camera) -> Bool {

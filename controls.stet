@@ -5,7 +5,7 @@ import vectors { Vec2, Vec3, vec3 }
 import extra/space
 import extra/space/shapes { Ray }
 
-import ./camera { Camera }
+import ./camera { Camera, Goal }
 import ./inputs { Pixel, Problem, checked_pixel }
 
 // What dragging one pointer does. The caller chooses, by the button or the modifier keys.
@@ -26,7 +26,7 @@ pub type Event =
   | magnify(pixel: Vec2<F64>, factor: F64)
   | key_down(Key)
   | key_up(Key)
-  // Flies for the time since the last frame.
+  // Glides or flies for the time since the last frame.
   | tick(Duration)
   // Lets go of everything. Send it when the window loses the focus.
   | cancel
@@ -85,8 +85,16 @@ pub type Controls {
 
 pub fn Controls.new(speeds: Speeds = Speeds {}) -> Controls { Controls { speeds } }
 
-// Whether ticks would move the camera. An app that only draws on demand needs frames until it ends.
+// Whether ticks would fly the camera. An app that only draws on demand needs frames until it ends.
 pub fn Controls.is_flying(self) -> Bool { @heading() is not none }
+
+// Starts a glide from where the camera is, and lets go of all pointers and keys. Ticks then move
+// the camera until it arrives, or until the user or the app moves it some other way.
+pub fn Controls.glide(edit self, edit camera: Camera, goal: Goal, duration: Duration)
+    fails Problem {
+  camera.start_glide(goal, duration)
+  @let_go()
+}
 
 // Applies an event to the camera. `depth_at` returns the depth of the nearest surface, or none for
 // empty space. It's asked at most once, and only if the event needs it.
@@ -94,7 +102,7 @@ pub fn Controls.handle(edit self, edit camera: Camera, event: Event, depth_at: f
     fails Problem {
   claim if fails { identical(self, old self) and identical(camera, old camera) }
   claim if event.has_nan() { fails }
-  claim camera.style() == (old camera).style()
+  claim (event is :tick(_) and (old camera).is_gliding()) or camera.style() == (old camera).style()
 
   // An event may take several moves, and a late one may fail.
   var controls = self, moved = camera
@@ -122,12 +130,21 @@ fn Controls.apply(edit self, edit camera: Camera, event: Event, depth_at: fn(Pro
     :magnify(pixel, factor) => zoom_at(edit camera, pixel, factor, depth_at)
     :key_down(key) => @keys.add(key)
     :key_up(key) => _ = @keys.swap_remove(key)
-    :tick(elapsed) => @fly(edit camera, elapsed, depth_at)
-    :cancel => {
-      @contacts.clear()
-      @keys.clear()
+    :tick(elapsed) => {
+      if elapsed < 0s { fail Problem.bad_time }
+      if camera.is_gliding() {
+        camera.advance_glide(elapsed)
+      } else {
+        @fly(edit camera, elapsed, depth_at)
+      }
     }
+    :cancel => @let_go()
   }
+}
+
+fn Controls.let_go(edit self) {
+  @contacts.clear()
+  @keys.clear()
 }
 
 fn Controls.release(edit self, pointer: Int) {
@@ -168,7 +185,6 @@ fn Controls.drag(
 }
 
 fn Controls.fly(self, edit camera: Camera, elapsed: Duration, depth_at: fn(Probe) -> F64?) {
-  if elapsed < 0s { fail Problem.bad_time }
   heading = @heading() else return
 
   // A drag keeps the pivot that it began with. Empty space isn't grabbed, since that would move a

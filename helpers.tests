@@ -3,7 +3,7 @@
 import vectors { Vec2, Vec3, vec2, vec3 }
 import extra/space { Bounds }
 
-import ./camera { Camera }
+import ./camera { Camera, Goal }
 import ./controls { Controls, Event }
 
 pub const screen: Vec2<F64> = vec2(800.0, 600.0)
@@ -61,6 +61,15 @@ pub fn Viewer.send(edit self, events: [Event]) {
   for event in events {
     @controls.handle(edit @camera, event, probe => probe.ray.intersect_bounds(scene))
   }
+}
+
+pub fn Viewer.glide(edit self, goal: Goal, duration: Duration = 1s) {
+  @controls.glide(edit @camera, goal, duration)
+}
+
+// The coordinates are rounded to four places.
+pub fn Viewer.has_eye_at(self, x: F64, y: F64, z: F64) -> Bool {
+  (@camera.eye() - vec3(x, y, z)).max_abs_component() <= 5e-5
 }
 
 pub fn Viewer.surface_at(self, pixel: Vec2<F64>) -> Vec3<F64> {

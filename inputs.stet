@@ -25,7 +25,7 @@ pub Problem is Shown {
       :bad_depth => "a depth must be from 0 to 1e30, and a depth buffer's value from 0 to 1"
       :bad_angle => "an angle must be within 1e15 degrees"
       :bad_factor => "a zoom's factor can't be negative or NaN"
-      :bad_time => "a tick can't take less than no time"
+      :bad_time => "a tick or a glide can't take less than no time"
       :out_of_range => "the camera and its pivot must stay within 1e30 of the origin"
     }
   }

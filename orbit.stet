@@ -12,6 +12,7 @@ import ./orientation
 pub type Camera = camera.Camera
 pub type Settings = camera.Settings
 pub type View = camera.View
+pub type Goal = camera.Goal
 pub type Clip = camera.Clip
 pub type DepthRange = camera.DepthRange
 pub type Projection = camera.Projection

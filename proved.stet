@@ -21,6 +21,8 @@ pub fn press_anywhere(
 
 // Flying over empty space never moves the pivot, whichever keys and pointers are held.
 pub fn fly_over_empty_space(edit controls: Controls, edit camera: Camera, elapsed: Duration) {
+  require not camera.is_gliding()
+
   claim identical(camera.pivot(), (old camera).pivot())
 
   controls.handle(edit camera, :tick(elapsed), _ => none)
