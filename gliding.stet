@@ -3,7 +3,11 @@
 part of camera
 
 // Where a glide ends.
-pub type Goal = | view(View)
+pub type Goal =
+  // As `recall` would.
+  | view(View)
+  // As `frame` would, after `look_from` if there's a side.
+  | box(Bounds<F64>, Side?)
 
 type Glide {
   start: View,
@@ -56,6 +60,10 @@ fn Camera.jumped(self, start: View, goal: Goal) -> Camera fails Problem {
   var camera = Camera { ..self, view: start, glide: none }
   match goal {
     :view(view) => camera.recall(view)
+    :box(box, side) => {
+      if side is some(chosen) { camera.look_from(chosen) }
+      camera.frame(box)
+    }
   }
 
   camera

@@ -56,6 +56,14 @@ pub fn Viewer.of_cube() -> Viewer {
   viewer
 }
 
+// Is 500 ms into a glide of 1 s from there to the cube's back. The eye is at (3.6825, 0, 0).
+pub fn Viewer.halfway_to_back() -> Viewer {
+  var viewer = Viewer.of_cube()
+  viewer.glide(:box(viewer.camera.scene, :back))
+  viewer.send([:tick(500ms)])
+  viewer
+}
+
 pub fn Viewer.send(edit self, events: [Event]) {
   scene = @camera.scene
   for event in events {
