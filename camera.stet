@@ -95,6 +95,10 @@ pub type Camera {
     start_glide,
     advance_glide,
   ] { identical(@pivot(), (old self).pivot()) }
+  // Any other change stops a glide, and that includes any method that's added later.
+  claim every pub method except [resize, set_scene, start_glide, advance_glide] {
+    if succeeds { not @is_gliding() }
+  }
 
 // Whether the cameras agree on all that a View leaves out.
 spec fn Camera.has_surroundings_of(self, other: Camera) -> Bool {
@@ -154,6 +158,7 @@ pub fn Camera.recall(edit self, view: View) {
   }
 
   @view = view
+  @stop_glide()
 }
 
 pub fn Camera.pivot(self) -> Vec3<F64> { @view.pivot }

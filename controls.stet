@@ -116,6 +116,7 @@ fn Controls.apply(edit self, edit camera: Camera, event: Event, depth_at: fn(Pro
   match event {
     :press(pointer, pixel, drag) => {
       start = checked_pixel(pixel)
+      camera.stop_glide()
       @release(pointer)
       if @contacts.is_empty() { camera.grab(start, depth_under(camera, start, depth_at)) }
       @contacts.push(Contact { pointer, drag, start, pixel: start })
@@ -128,7 +129,10 @@ fn Controls.apply(edit self, edit camera: Camera, event: Event, depth_at: fn(Pro
       zoom_at(edit camera, pixel, @speeds.wheel_zoom.pow(notches), depth_at)
     }
     :magnify(pixel, factor) => zoom_at(edit camera, pixel, factor, depth_at)
-    :key_down(key) => @keys.add(key)
+    :key_down(key) => {
+      camera.stop_glide()
+      @keys.add(key)
+    }
     :key_up(key) => _ = @keys.swap_remove(key)
     :tick(elapsed) => {
       if elapsed < 0s { fail Problem.bad_time }

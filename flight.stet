@@ -23,6 +23,7 @@ pub fn Camera.fly(edit self, step: Vec3<F64>) fails Problem {
   }
 
   self = next
+  @stop_glide()
 }
 
 // In perspective this is the straight line to the pivot, since the pivot's depth falls to 0 as the

@@ -40,6 +40,7 @@ pub fn Camera.frame(edit self, box: Bounds<F64>) fails Problem {
   }
 
   @view = View { ..@view, position, pivot, lens, framed }
+  @stop_glide()
   proof if (old self).has_true_angles() {
     framed_box_is_visible(old self, self, half_size, distance)
   }

@@ -55,6 +55,9 @@ internal fn Camera.advance_glide(edit self, time: Duration) fails Problem {
   }
 }
 
+// Every method that can change the view ends with this, or the next tick would undo its work.
+internal fn Camera.stop_glide(edit self) { @glide = none }
+
 // Returns this camera as a jump from `start` would leave it.
 fn Camera.jumped(self, start: View, goal: Goal) -> Camera fails Problem {
   var camera = Camera { ..self, view: start, glide: none }

@@ -59,6 +59,8 @@ pub fn Camera.set_projection(edit self, projection: Projection) fails Problem {
     }
     (:perspective, :perspective) | (:parallel(_), :parallel) => {}
   }
+
+  @stop_glide()
 }
 
 fn Camera.straight_ahead(self, distance: F64) -> Vec3<F64> { @view.position - @axes().z * distance }

@@ -9,6 +9,7 @@ pub fn Camera.set_pivot(edit self, point: Vec3<F64>) fails Problem {
   claim if succeeds { identical(@pivot(), point) }
 
   @view.pivot = checked_point(point)
+  @stop_glide()
 }
 
 // Makes the surface under `pixel` the pivot. `depth` is none over empty space, and then the pivot
@@ -22,6 +23,8 @@ pub fn Camera.grab(edit self, pixel: Vec2<F64>, depth: F64?) fails Problem {
   } else if @view.lens is :perspective and @pivot_depth() is none {
     @set_pivot(ray.at(@distance()))
   }
+
+  @stop_glide()
 }
 
 // Whether a renderer is given the very same numbers by both cameras.
@@ -56,20 +59,25 @@ pub fn Camera.orbit(edit self, right: F64, down: F64) fails Problem {
   }
 
   @swing(@view.pivot, @view.orientation.turned(checked_angle(right), checked_angle(down)))
+  @stop_glide()
 }
 
 // Turns the picture `clockwise` about `pixel`, by so many degrees. A turntable stays as it is.
 pub fn Camera.twist(edit self, pixel: Vec2<F64>, clockwise: F64) fails Problem {
-  claim if (old self).style() == :turntable { identical(self, old self) }
+  claim if (old self).style() == :turntable {
+    identical(self, Camera { ..old self, glide: @glide })
+  }
 
   sideways = @across_picture(checked_pixel(pixel) - @viewport / 2.0) * @distance()
   orientation = @view.orientation.twisted(checked_angle(clockwise))
   if @style() is :free { @swing(@view.position + sideways, orientation) }
+  @stop_glide()
 }
 
 // Swings about the pivot to a standard view. To center the model too, frame it afterward.
 pub fn Camera.look_from(edit self, side: Side) fails Problem {
   @swing(@view.pivot, Orientation.of_side(side, @style(), @view.up))
+  @stop_glide()
 }
 
 // Changing to a turntable rolls the picture about the pivot until it's level and upright.
@@ -79,6 +87,8 @@ pub fn Camera.set_style(edit self, style: Style) fails Problem {
   if style != @style() {
     @swing(@view.pivot, @view.orientation.in_style(style, @view.up))
   }
+
+  @stop_glide()
 }
 
 // Turns the camera as if it were fixed to `center` by a rigid arm.
@@ -92,4 +102,5 @@ fn Camera.swing(edit self, center: Vec3<F64>, orientation: Orientation) fails Pr
 pub fn Camera.pan(edit self, pixels: Vec2<F64>) fails Problem {
   step = @across_picture(checked_pixel(pixels)) * @distance()
   @view.position = checked_point(@view.position - step)
+  @stop_glide()
 }

@@ -58,6 +58,7 @@ pub fn Camera.zoom(edit self, pixel: Vec2<F64>, depth: F64?, factor: F64) fails 
   }
 
   self = next
+  @stop_glide()
 }
 
 // Returns the clearance, or more if rounding would swallow that on a move to `point`.
