@@ -23,8 +23,15 @@ type Step =
   | style(Style)
   | projection(Projection)
   | frame(AnyBox)
+  | glide_home(milliseconds: u16)
+  | glide_to_box(AnyBox, Side?, milliseconds: u16)
+  | tick(milliseconds: u8)
 
-data Session { camera: Camera, controls: Controls }
+data Session { camera: Camera, controls: Controls, home: View }
+
+fn Session.new(camera: Camera) -> Session {
+  Session { camera, controls: Controls.new(), home: camera.save() }
+}
 
 fn Session.send(edit self, event: Event) {
   scene = @camera.scene
@@ -47,6 +54,10 @@ fn Session.play(edit self, step: Step) {
     :style(style) => @camera.set_style(style)
     :projection(projection) => @camera.set_projection(projection)
     :frame(box) => @camera.frame(box.bounds())
+    :glide_home(milliseconds) => @controls.glide(edit @camera, :view(@home), milliseconds * 1ms)
+    :glide_to_box(box, side, milliseconds) =>
+      @controls.glide(edit @camera, :box(box.bounds(), side), milliseconds * 1ms)
+    :tick(milliseconds) => @send(:tick(milliseconds * 1ms))
   }
 }
 
@@ -64,7 +75,7 @@ test "the rules hold after every step of a session" (
 ) {
   start = Camera.new(viewport, scene.bounds(), settings)
   sky = if settings.up is :y { vec3(0.0, 1.0, 0.0) } else { vec3(0.0, 0.0, 1.0) }
-  var session = Session { camera: start, controls: Controls.new() }
+  var session = Session.new(start)
   for step in steps {
     // A wild session can run out of room, but nothing else may refuse it.
     session.play(step) catch :out_of_range {}
@@ -101,7 +112,7 @@ test "any view that could be stored gives a camera that works" (
 }
 
 test "a long drag doesn't drift off its pivot" {
-  var session = Session { camera: Camera.new(screen, model), controls: Controls.new() }
+  var session = Session.new(Camera.new(screen, model))
   session.camera.set_style(each(Style.all))
   start = vec2(450.0, 260.0)
   session.send(:press(0, start, :orbit))
