@@ -153,7 +153,7 @@ pub fn Camera.recall(edit self, view: View) {
   claim identical(@save(), view)
   claim every earlier: Camera {
     if identical(earlier.save(), view) and earlier.has_surroundings_of(old self) {
-      identical(self, earlier)
+      identical(self, Camera { ..earlier, glide: none })
     }
   }
 

@@ -92,6 +92,9 @@ pub fn Controls.is_flying(self) -> Bool { @heading() is not none }
 // the camera until it arrives, or until the user or the app moves it some other way.
 pub fn Controls.glide(edit self, edit camera: Camera, goal: Goal, duration: Duration)
     fails Problem {
+  claim if fails { identical(self, old self) and identical(camera, old camera) }
+  claim if succeeds { @contacts.is_empty() and @keys.is_empty() }
+
   camera.start_glide(goal, duration)
   @let_go()
 }
@@ -103,6 +106,14 @@ pub fn Controls.handle(edit self, edit camera: Camera, event: Event, depth_at: f
   claim if fails { identical(self, old self) and identical(camera, old camera) }
   claim if event.has_nan() { fails }
   claim (event is :tick(_) and (old camera).is_gliding()) or camera.style() == (old camera).style()
+
+  // Only an event that takes hold of the camera stops a glide.
+  claim if succeeds and event is :press(_, _, _) | :wheel(_, _) | :magnify(_, _) | :key_down(_) {
+    not camera.is_gliding()
+  }
+
+  claim if event is :release(_) | :key_up(_) | :cancel { identical(camera, old camera) }
+  claim if event is :move(_, _) and (old @contacts).is_empty() { identical(camera, old camera) }
 
   // An event may take several moves, and a late one may fail.
   var controls = self, moved = camera

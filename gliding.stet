@@ -26,6 +26,19 @@ type Aim { focus: Vec3<F64>, distance: F64 }
 pub fn Camera.is_gliding(self) -> Bool { @glide is not none }
 
 internal fn Camera.start_glide(edit self, goal: Goal, duration: Duration) fails Problem {
+  claim if duration < 0s { fails }
+  claim if goal is :box(box, _) and Extent.of(box) is none { fails }
+  claim if goal is :view(_) and duration >= 0s { succeeds }
+
+  spec start = old @view
+  spec is_at_once = duration == 0s
+    or (goal is :view(view) and (view.up != start.up or view.field_of_view != start.field_of_view))
+
+  claim if succeeds and is_at_once { @has_arrived(start, goal) }
+  claim if succeeds and not is_at_once {
+    identical(@view, start) and @is_on_way(start, goal, duration)
+  }
+
   if duration < 0s { fail :bad_time }
   end = @jumped(@view, goal)
   if duration == 0s or end.view.up != @view.up or end.view.field_of_view != @view.field_of_view {
@@ -37,6 +50,9 @@ internal fn Camera.start_glide(edit self, goal: Goal, duration: Duration) fails 
 
 internal fn Camera.advance_glide(edit self, time: Duration) fails Problem {
   require time >= 0s
+
+  claim if old @glide is some(before) and before.goal is :view(_) { succeeds }
+  claim if succeeds { @has_advanced(old self, time) }
 
   glide = @glide else return
   if time == 0s { return }
@@ -120,4 +136,45 @@ fn Aim.out_toward(self, far: Aim, progress: F64) -> Aim {
   // Subtracting the distances would leave only rounding, if they're nearly equal.
   share = if growth == 0.0 { progress } else { (growth * progress).expm1() / growth.expm1() }
   Aim { focus: @focus.mix(far.focus, share), distance: @distance * (growth * progress).exp() }
+}
+
+// The rest are the terms of the claims about glides.
+
+internal spec fn Camera.is_on_way(self, start: View, goal: Goal, time_left: Duration) -> Bool {
+  @glide is some(glide)
+    and identical((glide.start, glide.goal), (start, goal))
+    and glide.duration - glide.elapsed == time_left
+}
+
+internal spec fn Camera.has_arrived(self, start: View, goal: Goal) -> Bool {
+  not @is_gliding() and @jumped(start, goal) returns end and identical(self, end)
+}
+
+// If both ends are turntables, the camera is one too, with a tilt that's between theirs. The axis
+// that it's measured from can only change on arrival.
+internal spec fn Camera.is_upright_for(self, start: View, goal: Goal) -> Bool {
+  end = match goal {
+    :view(view) => view.orientation
+    :box(_, some(side)) => Orientation.of_side(side, start.orientation.style(), start.up)
+    :box(_, none) => start.orientation
+  }
+
+  @view.orientation.is_tilted_between(start.orientation, end)
+    and (@view.up == start.up or not @is_gliding())
+}
+
+internal spec fn Camera.has_settings_of(self, other: Camera) -> Bool {
+  identical(@settings, other.settings)
+}
+
+// Whether this camera's glide is `time` further on than that of `before`.
+internal spec fn Camera.has_advanced(self, before: Camera, time: Duration) -> Bool {
+  Glide { start, goal, duration, elapsed, .. } = before.glide else return identical(self, before)
+  if before.is_upright_for(start, goal) and not @is_upright_for(start, goal) { return false }
+  time_left = duration - elapsed
+  if time >= time_left {
+    @has_arrived(start, goal)
+  } else {
+    @is_on_way(start, goal, time_left - time)
+  }
 }

@@ -133,6 +133,9 @@ pub fn Orientation.in_style(self, style: Style, up: Up) -> Orientation {
 
 // Returns the orientation that's part of the way to `goal`. It's free unless both are turntables.
 pub fn Orientation.toward(self, goal: Orientation, progress: Progress, up: Up) -> Orientation {
+  claim result.style() == if @style() == goal.style() { @style() } else { :free }
+  claim result.is_tilted_between(self, goal)
+
   if self is :turntable(yaw, pitch) and goal is :turntable(goal_yaw, goal_pitch) {
     heading = wrapped(yaw + shorter_turn(yaw, goal_yaw) * progress)
     tilt = pitch + (goal_pitch - pitch) * progress
@@ -141,6 +144,16 @@ pub fn Orientation.toward(self, goal: Orientation, progress: Progress, up: Up) -
     :turntable(heading, tilt.clamp(min(pitch, goal_pitch), max(pitch, goal_pitch)))
   } else {
     :free(normalized(@rotation(up).slerp(goal.rotation(up), progress)))
+  }
+}
+
+// If `a` and `b` are turntables, this is one too, and is no nearer to either pole than both of
+// them.
+pub spec fn Orientation.is_tilted_between(self, a: Orientation, b: Orientation) -> Bool {
+  if a is :turntable(_, first) and b is :turntable(_, last) {
+    self is :turntable(_, pitch) and (first <= pitch <= last or last <= pitch <= first)
+  } else {
+    true
   }
 }
 

@@ -2,8 +2,9 @@
 
 import vectors { Vec2 }
 
-import ./camera { Camera }
+import ./camera { Camera, Goal, View }
 import ./controls { Controls, Drag }
+import ./inputs { Extent, Viewport }
 
 // A press is how a user chooses a pivot. It never shifts the picture, whatever is under it.
 pub fn press_anywhere(
@@ -36,4 +37,63 @@ pub fn switch_to_parallel_and_back(edit camera: Camera) {
 
   camera.set_projection(:parallel)
   camera.set_projection(:perspective)
+}
+
+// The tick that reaches or passes a glide's duration arrives, and no earlier one does.
+pub fn tick_of_glide(edit controls: Controls, edit camera: Camera, elapsed: Duration, depth: F64?) {
+  require camera.is_gliding()
+
+  claim camera.has_settings_of(old camera)
+  claim if succeeds { camera.has_advanced(old camera, elapsed) }
+
+  controls.handle(edit camera, :tick(elapsed), _ => depth)
+}
+
+// What an app sends for one frame.
+pub data Update { viewport: Viewport, scene: Extent, elapsed: Duration }
+
+// A glide that isn't stopped ends as the jump would, whatever the ticks, resizes and new scenes.
+// Between turntables, it's a turntable after every tick, with a tilt that's between theirs.
+pub fn glide_and_jump(
+  edit controls: Controls,
+  edit glider: Camera,
+  edit jumper: Camera,
+  goal: Goal,
+  duration: Duration,
+  updates: [Update],
+  depth: F64?,
+) {
+  proved require identical(glider, jumper)
+
+  spec start = old glider
+
+  claim if succeeds and not glider.is_gliding() { identical(glider, jumper) }
+  claim if succeeds { glider.is_upright_for(start.save(), goal) }
+
+  controls.glide(edit glider, goal, duration)
+  spec var time_left = duration
+  for update in updates {
+    invariant glider.is_on_way(start.save(), goal, time_left)
+      or glider.has_arrived(start.save(), goal)
+    invariant glider.has_settings_of(start) and glider.is_upright_for(start.save(), goal)
+
+    if not glider.is_gliding() { break }
+    glider.resize(update.viewport)
+    glider.set_scene(update.scene)
+    prove glider.is_on_way(start.save(), goal, time_left)
+    tick_of_glide(edit controls, edit glider, update.elapsed, depth)
+    spec time_left = time_left - update.elapsed
+  }
+
+  // The jump is made from a still camera, in the viewport and scene of the arrival.
+  jumper.stop_glide()
+  jumper.resize(glider.viewport)
+  jumper.set_scene(glider.scene)
+  match goal {
+    :view(view) => jumper.recall(view)
+    :box(box, side) => {
+      if side is some(chosen) { jumper.look_from(chosen) }
+      jumper.frame(box)
+    }
+  }
 }
