@@ -9,8 +9,6 @@ proof fn seen_is_along(camera: Camera, point: Vec3<F64>) {
   claim identical(camera.seen(point).x, along(point, axes.x) + -along(camera.eye(), axes.x) * 1.0)
   claim identical(camera.seen(point).y, along(point, axes.y) + -along(camera.eye(), axes.y) * 1.0)
   claim identical(camera.seen(point).z, along(point, axes.z) + -along(camera.eye(), axes.z) * 1.0)
-
-  unfold camera.seen(point)
 }
 
 proof fn sizes_are_real(camera: Camera) {
