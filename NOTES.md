@@ -85,5 +85,5 @@
 - If a resize or a new scene changes a glide's end, the next tick is on the path to the new end, so
   the camera may skip.
 - On the way, the clip planes take in the framed boxes of both ends. After a stop they still do,
-  until the next framing or recall.
+  until the next framing or recall. So the clearance is the larger of the two ends'.
 - While its path is beyond 1e30, the camera waits where it is, and the glide still arrives on time.
