@@ -1,13 +1,11 @@
 # Notes
 
 ## Open questions
-1. Should a call that happens to change nothing stop a glide? Today it does, as with `set_style` to
-   the current style, or a twist of a turntable. Otherwise a user who chose perspective on the way
-   to a parallel view would still end up in parallel. The cost is that an app can't repeat such a
-   call on every frame.
-2. Should a stopped glide go back to the style and projection that it began with? It stops "where it
-   is", so a turntable stays free if it was on its way to a free view, and a parallel camera stays
-   in perspective. A glide to a box that replaces it keeps those too. Going back would be a jump.
+1. Should a turntable's look slip where the only turn that would hold the point is a flip? Look
+   straight down, press below the picture's center, and move up by one pixel. The tilt can't go on,
+   but a half turn of the heading would hold the point, with the picture upside down. The ticket
+   allows a slip only if no turn would do. Rule 2 outranks it, so today the point slips. "Other
+   rules, of looks" says which turns count as flips.
 
 ## Rules that must always hold
 1. Choosing a new pivot never shifts the picture.
@@ -26,6 +24,8 @@
 12. If both ends of a glide face the same way in the same projection, and the viewport and scene
     don't change, any point within the picture's edges at both ends stays within them all the way,
     but for rounding. Facing the same way includes which way is up in the picture.
+13. In perspective, looking around never moves the eye at all.
+14. A look's moves never change the pivot, the style or the projection.
 
 ## Other rules
 - Pressing or zooming with the pointer over a surface makes that point the pivot. Over empty space
@@ -60,6 +60,18 @@
   to 1e6 pixels, so that no arithmetic overflows. A switch to parallel is refused if putting the
   pivot straight ahead would take it beyond 1e30.
 
+## Other rules, of looks
+- In perspective, each move of a look turns the camera about its eye, so that what was under the
+  pointer stays under it. It asks for no depth, and no speed applies. Its press is like any other.
+- A free camera makes the shortest rotation that does it. A turntable changes its heading and tilt.
+  If two turns would do, it takes the one that's the smaller as a single rotation.
+- If no turn would do, or only a flip, a turntable's heading changes by the angle that the pointer
+  moved across the picture, and its tilt by the angle that it moved up or down, as far as a pole.
+- A point is beyond a pole if it's drawn above the zenith or below the nadir. If the tilt can't
+  follow such a point, a turn that brings it around to the pole's near side is a flip, unless the
+  pointer crossed to that side too and the heading changes by at most a quarter turn.
+- In a parallel view a look is a pan by the step between its pixels, so a step over 1e9 is refused.
+
 ## Other rules, of glides
 - A glide goes to a saved view, or to a box, optionally from a side. The jump to a box is that
   standard view and then framing, from the view that the glide began with, for the viewport and
@@ -82,6 +94,8 @@
 - A press, the wheel, a magnify, a key going down or any call that can change the view stops a glide
   where it is. A new glide starts from there. Hovering, releases, a cancel, a resize, a new scene
   and anything refused leave it running. A view saved on the way is still.
+- A call stops a glide even if it happens to change nothing. A stopped glide keeps the style and
+  projection that it had on the way.
 - If a resize or a new scene changes a glide's end, the next tick is on the path to the new end, so
   the camera may skip.
 - On the way, the clip planes take in the framed boxes of both ends. After a stop they still do,
