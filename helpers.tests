@@ -80,6 +80,10 @@ pub fn Viewer.has_eye_at(self, x: F64, y: F64, z: F64) -> Bool {
   (@camera.eye() - vec3(x, y, z)).max_abs_component() <= 5e-5
 }
 
+pub fn Viewer.faces(self, x: F64, y: F64, z: F64) -> Bool {
+  (-@camera.axes().z - vec3(x, y, z)).max_abs_component() <= 5e-5
+}
+
 pub fn Viewer.surface_at(self, pixel: Vec2<F64>) -> Vec3<F64> {
   ray = @camera.ray(pixel)
   ray.at(ray.intersect_bounds(@camera.scene) else panic("the pixel is over the model"))

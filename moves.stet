@@ -1,4 +1,4 @@
-// Chooses a pivot, orbits about it and pans.
+// Chooses a pivot, orbits about it, pans and looks around.
 
 part of camera
 
@@ -102,5 +102,18 @@ fn Camera.swing(edit self, center: Vec3<F64>, orientation: Orientation) fails Pr
 pub fn Camera.pan(edit self, pixels: Vec2<F64>) fails Problem {
   step = @across_picture(checked_pixel(pixels)) * @distance()
   @view.position = checked_point(@view.position - step)
+  @stop_glide()
+}
+
+// Turns the camera about its eye, so that what was drawn at the pixel `from` is drawn at `to`. A
+// turntable lets it slip if it can't follow. A parallel view has nowhere to stand, so it pans.
+pub fn Camera.look(edit self, from: Vec2<F64>, to: Vec2<F64>) fails Problem {
+  (start, end) = (checked_pixel(from), checked_pixel(to))
+  match @view.lens {
+    :perspective =>
+      @view.orientation = @view.orientation.looked(@direction_of(start), @direction_of(end))
+    :parallel(_) => @pan(end - start)
+  }
+
   @stop_glide()
 }

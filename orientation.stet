@@ -4,6 +4,8 @@
 import vectors { Vec3, vec3 }
 import extra/space { Mat3, Quat }
 
+import ./looking { turn_to_follow }
+
 // The axis of the world that points at the sky.
 pub type Up = y | z
 
@@ -117,6 +119,25 @@ pub fn Orientation.twisted(self, clockwise: Angle) -> Orientation {
   claim result.style() == @style()
 
   if self is :free(rotation) { :free(spun(rotation, vec3(0.0, 0.0, clockwise))) } else { self }
+}
+
+// Returns the orientation in which what was in the direction `from` is in the direction `to`,
+// though a turntable may let it slip. Both are in the camera's coordinates, at a depth of 1.
+pub fn Orientation.looked(self, from: Vec3<F64>, to: Vec3<F64>) -> Orientation {
+  claim result.style() == @style()
+
+  // Otherwise rounding would turn the camera while the pointer is still.
+  if from == to { return self }
+  match self {
+    :turntable(_, pitch) => {
+      turn = turn_to_follow(pitch, from, to)
+      @turned(-turn.yaw, turn.pitch)
+    }
+    :free(rotation) => {
+      turn = Quat.rotation_between(to, from) else panic("neither direction is 0")
+      :free(normalized(rotation.times(turn)))
+    }
+  }
 }
 
 // Returns the orientation that looks the same way in another style. A turntable loses any roll.

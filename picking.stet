@@ -40,6 +40,12 @@ pub fn Camera.unproject(self, pixel: Vec2<F64>, buffer_value: F64) -> Vec3<F64>?
   }
 }
 
+// Returns the point at a depth of 1 that's drawn at `pixel`, in a perspective camera's coordinates.
+fn Camera.direction_of(self, pixel: Pixel) -> Vec3<F64> {
+  slopes = (pixel - @viewport / 2.0) * @pixel_slope()
+  vec3(slopes.x, -slopes.y, -1.0)
+}
+
 // Returns the size of a pixel at a depth of 1.
 fn Camera.pixel_slope(self) -> F64 { 2.0 * @slopes().y / @viewport.y }
 

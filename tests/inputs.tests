@@ -36,10 +36,14 @@ test "a pixel is within 1e9 of the corner" {
   var camera = any_camera()
   limit = each(1e9, -1e9)
   expect camera.pan(vec2(limit, limit)) succeeds
+  expect camera.look(vec2(limit, 0.0), vec2(0.0, limit)) succeeds
 
   bad = beyond(limit)
   pixel = each(vec2(bad, 0.0), vec2(0.0, bad))
   expect camera.pan(pixel) fails :bad_pixel
+  expect camera.look(pixel, screen) fails :bad_pixel
+  expect camera.look(screen, pixel) fails :bad_pixel
+  expect camera.look(pixel, pixel) fails :bad_pixel
   expect camera.twist(pixel, 1.0) fails :bad_pixel
   expect camera.grab(pixel, none) fails :bad_pixel
   expect camera.zoom(pixel, none, 2.0) fails :bad_pixel

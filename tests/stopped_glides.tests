@@ -38,6 +38,18 @@ test "a recall stops a glide" {
   expect viewer.camera == home
 }
 
+test "a look stops a glide, unless it's refused" {
+  var viewer = Viewer.halfway_to_back()
+  expect viewer.camera.look(center, vec2(F64.nan(), 300.0)) fails :bad_pixel
+  expect viewer.camera.is_gliding()
+
+  viewer.camera.look(center, vec2(700.0, 300.0))
+  expect viewer.has_eye_at(3.6825, 0.0, 0.0) and viewer.faces(-0.9239, 0.0, 0.3827)
+  stopped = viewer.camera
+  viewer.send([:tick(250ms), :tick(5s)])
+  expect viewer.camera == stopped and not stopped.is_gliding()
+}
+
 test "an event that stops a glide acts as it would on a still camera" {
   var viewer = Viewer.halfway_to_back(), still = Viewer.of_cube()
   still.camera.recall(viewer.camera.save())
@@ -58,7 +70,7 @@ test "an event that stops a glide acts as it would on a still camera" {
 
 test "a call that can change the view stops a glide, even if it changes nothing" {
   var camera = Viewer.halfway_to_back().camera
-  match each(0..12) {
+  match each(0..13) {
     0 => camera.set_pivot(camera.pivot())
     1 => camera.grab(center, none)
     2 => camera.orbit(0.0, 0.0)
@@ -70,6 +82,7 @@ test "a call that can change the view stops a glide, even if it changes nothing"
     8 => camera.look_from(:right)
     9 => camera.set_style(:turntable)
     10 => camera.set_projection(:perspective)
+    11 => camera.look(center, center)
     else => camera.recall(camera.save())
   }
 
