@@ -1,0 +1,165 @@
+// Tries generated looks against what the ticket says of their turns.
+
+import orbit { Camera, FieldOfView, Settings, Style, Up, View, Viewport }
+import vectors { Vec2, Vec3, vec2, vec3 }
+import extra/space
+
+import ../helpers { is_near, model, screen }
+
+type Pixel = Vec2<F64> where it.x.abs() <= 1e9 and it.y.abs() <= 1e9
+
+// These cover the viewport, and reach well outside it.
+data Spot { x: i8, y: i8 }
+
+fn Spot.pixel(self) -> Vec2<F64> { screen / 2.0 + vec2(F64(@x), F64(@y)) * 7.0 }
+
+// A tilt of 90 or more is at a pole.
+data Start { up: Up, field_of_view: FieldOfView, heading: i16, tilt: i8 }
+
+fn Start.camera(self, style: Style) -> Camera {
+  var camera = Camera.new(screen, model, Settings { up: @up, field_of_view: @field_of_view })
+  camera.set_style(style)
+  camera.look_from(:front)
+  camera.orbit(F64(@heading), F64(@tilt))
+  camera
+}
+
+fn Start.sky(self) -> Vec3<F64> {
+  if @up is :y { vec3(0.0, 1.0, 0.0) } else { vec3(0.0, 0.0, 1.0) }
+}
+
+fn seen_at(camera: Camera, pixel: Vec2<F64>) -> Vec3<F64> {
+  camera.ray(pixel).direction.normalize() else panic("a ray has a direction")
+}
+
+fn angle_between(a: Camera, b: Camera) -> F64 {
+  a.pose().turn.inverse().times(b.pose().turn).to_rotation_vector().length()
+}
+
+fn degrees_up(camera: Camera, direction: Vec3<F64>) -> F64 {
+  direction.dot(camera.axes().y).atan2(-direction.dot(camera.axes().z)).to_degrees()
+}
+
+fn degrees_right(camera: Camera, direction: Vec3<F64>) -> F64 {
+  direction.dot(camera.axes().x).atan2(-direction.dot(camera.axes().z)).to_degrees()
+}
+
+// This is negative for a direction that's beyond a pole.
+fn ahead(camera: Camera, sky: Vec3<F64>, direction: Vec3<F64>) -> F64 {
+  direction.dot(sky.cross(camera.axes().x))
+}
+
+// Returns every turntable that sees `point` at `pixel`. Unlike the real code, this finds the
+// heading first, and tries each answer on a camera.
+fn turntables_seeing(
+  camera: Camera,
+  sky: Vec3<F64>,
+  point: Vec3<F64>,
+  pixel: Vec2<F64>,
+) -> List<Camera> {
+  bearing = point.dot(camera.axes().x).atan2(ahead(camera, sky, point)).to_degrees()
+  sine = seen_at(camera, pixel).dot(camera.axes().x) / point.cross(sky).length()
+  if not (sine.abs() <= 1.0) { return [] }
+
+  var found = List<Camera>()
+  for wanted in [sine.asin().to_degrees(), 180.0 - sine.asin().to_degrees()] {
+    var turned = copy camera
+    turned.orbit(bearing - wanted, 0.0)
+    turned.orbit(0.0, degrees_up(turned, seen_at(turned, pixel)) - degrees_up(turned, point))
+    if is_near(seen_at(turned, pixel), point) { found.push(turned) }
+  }
+
+  found
+}
+
+fn check_turntable(start: Start, from: Vec2<F64>, to: Vec2<F64>) {
+  (before, sky) = (start.camera(:turntable), start.sky())
+  (point, pointer) = (seen_at(before, from), seen_at(before, to))
+  var after = copy before
+  after.look(from, to)
+  expect after.axes().x.dot(sky) == 0.0 and after.axes().y.dot(sky) >= 0.0
+
+  choices = turntables_seeing(before, sky, point, to)
+  if is_near(seen_at(after, to), point, 1e-6) {
+    expect choices.all(
+      choice => angle_between(before, after) <= angle_between(before, choice) + 1e-6
+    )
+
+    // Unless it was the smaller of two, a turn around the pole mustn't be a flip.
+    is_around = ahead(before, sky, point) < -1e-6 and ahead(after, sky, point) > 1e-6
+    if is_around and choices.size < 2 {
+      expect ahead(before, sky, pointer) > -1e-6 and after.axes().x.dot(before.axes().x) > -1e-6
+    }
+
+    return
+  }
+
+  // The point slipped, so any turn that would have held it has to be a flip.
+  for choice in choices {
+    expect ahead(before, sky, point) < 0.0 < ahead(choice, sky, point)
+    expect ahead(before, sky, pointer) < 0.0 or choice.axes().x.dot(before.axes().x) < 0.0
+  }
+
+  var slipped = copy before
+  slipped.orbit(
+    degrees_right(before, point) - degrees_right(before, pointer),
+    degrees_up(before, pointer) - degrees_up(before, point),
+  )
+
+  expect angle_between(after, slipped) < 1e-9
+}
+
+test "a turntable takes the smaller turn, or slips by its rule" (
+  start: Start,
+  from: Spot,
+  to: Spot,
+) {
+  check_turntable(start, from.pixel(), to.pixel())
+}
+
+test "so it does between all the pixels of a grid, near a pole" {
+  start = Start { up: :y, field_of_view: each(45.0, 120.0), heading: 0, tilt: each(90, 80, -65) }
+  var grid = List<Vec2<F64>>()
+  for x in [0.0, 310.0, 400.0, 430.0, 900.0] {
+    for y in [-200.0, 40.0, 270.0, 300.0, 390.0, 470.0, 800.0] { grid.push(vec2(x, y)) }
+  }
+
+  for from in grid {
+    for to in grid { check_turntable(start, from, to) }
+  }
+}
+
+test "a free camera makes the shortest rotation" (start: Start, from: Spot, to: Spot) {
+  before = start.camera(:free)
+  (point, pointer) = (seen_at(before, from.pixel()), seen_at(before, to.pixel()))
+  var after = copy before
+  after.look(from.pixel(), to.pixel())
+  expect is_near(seen_at(after, to.pixel()), point)
+  expect angle_between(before, after).is_near(space.angle_between(point, pointer), 1e-9)
+}
+
+test "a look follows the horizon out to the farthest pixels" {
+  start = Start { up: :y, field_of_view: each(1.0, 45.0, 170.0), heading: 0, tilt: 0 }
+  var camera = start.camera(each(Style.all))
+  from = vec2(each(-1e9, 0.0, 1e9), 300.0)
+  to = vec2(each(-1e9, 0.0, 1e9), each(300.0, 0.0, 1e9))
+  point = seen_at(camera, from)
+  camera.look(from, to)
+  expect is_near(seen_at(camera, to), point)
+}
+
+test "any view that could be stored can look between any pixels, in perspective" (
+  view: View,
+  viewport: Viewport,
+  from: Pixel,
+  to: Pixel,
+) {
+  var camera = Camera.new(viewport, model)
+  camera.recall(view)
+  if camera.projection() is :parallel { return }
+  before = camera
+  camera.look(from, to)
+  expect camera.eye() == before.eye() and camera.pivot() == before.pivot()
+  expect camera.view_matrix().columns.all(column => column.all(x => x.is_finite()))
+  if camera.style() is :free { expect is_near(seen_at(camera, to), seen_at(before, from)) }
+}
