@@ -9,7 +9,7 @@ import ./camera { Camera, Goal }
 import ./inputs { Pixel, Problem, checked_pixel }
 
 // What dragging one pointer does. The caller chooses, by the button or the modifier keys.
-pub type Drag = orbit | pan | zoom
+pub type Drag = orbit | pan | zoom | look
 
 // The flight keys. The caller chooses which keys of the keyboard they are.
 pub type Key = forward | backward | left | right | up | down
@@ -176,7 +176,7 @@ fn Controls.move(
   index = @contacts.find_where(contact => contact.pointer == pointer) else return
   contact = @contacts[index]
   if @contacts.size == 1 {
-    @drag(edit camera, contact, pixel - contact.pixel, depth_at)
+    @drag(edit camera, contact, pixel, depth_at)
   } else if index < 2 {
     pinch(edit camera, @contacts[1 - index].pixel, contact.pixel, pixel, depth_at)
   }
@@ -188,14 +188,16 @@ fn Controls.drag(
   self,
   edit camera: Camera,
   contact: Contact,
-  step: Vec2<F64>,
+  pixel: Pixel,
   depth_at: fn(Probe) -> F64?,
 ) {
+  step = pixel - contact.pixel
   heights = step / camera.viewport.y
   match contact.drag {
     :orbit => camera.orbit(heights.x * @speeds.orbit, heights.y * @speeds.orbit)
     :pan => camera.pan(step)
     :zoom => zoom_at(edit camera, contact.start, @speeds.drag_zoom.pow(-heights.y), depth_at)
+    :look => camera.look(contact.pixel, pixel)
   }
 }
 

@@ -25,7 +25,7 @@ fn asked_by_last(events: List<Event>) -> List<Vec2<F64>> {
 }
 
 test "an event asks once, about the pixel that it acts on" {
-  expect asked_by_last([:press(0, first, each(:orbit, :pan, :zoom))]) == [first]
+  expect asked_by_last([:press(0, first, each(:orbit, :pan, :zoom, :look))]) == [first]
   expect asked_by_last([:move(0, second), :wheel(first, 1.0)]) == [first]
   expect asked_by_last([:move(0, second), :magnify(first, 2.0)]) == [first]
   expect asked_by_last([:press(0, first, :zoom), :move(0, second), :move(0, third)]) == [first]
@@ -64,7 +64,7 @@ test "flight asks about where a pointer last was, if that's in the picture" (vis
 }
 
 test "an event that needs no depth doesn't ask" {
-  expect asked_by_last([:press(0, first, each(:orbit, :pan)), :move(0, second)]) == []
+  expect asked_by_last([:press(0, first, each(:orbit, :pan, :look)), :move(0, second)]) == []
   expect asked_by_last([:press(1, first, :orbit), :press(2, second, :orbit)]) == []
   expect asked_by_last([:press(0, first, :orbit), :key_down(:left), :tick(1s)]) == []
   expect asked_by_last([each(:move(0, first), :release(0), :key_down(:up), :tick(1s), :cancel)])
