@@ -19,6 +19,7 @@ type Step =
   | wheel(Spot, i8)
   | fly(Key, milliseconds: u16)
   | pivot(Number, Number, Number)
+  | look(Spot, Spot)
   | look_from(Side)
   | style(Style)
   | projection(Projection)
@@ -50,6 +51,7 @@ fn Session.play(edit self, step: Step) {
       @send(:key_up(key))
     }
     :pivot(x, y, z) => @camera.set_pivot(vec3(x.value(), y.value(), z.value()))
+    :look(from, to) => @camera.look(from.pixel(), to.pixel())
     :look_from(side) => @camera.look_from(side)
     :style(style) => @camera.set_style(style)
     :projection(projection) => @camera.set_projection(projection)

@@ -14,7 +14,7 @@ test "a press stops a glide without shifting the picture" {
   viewer.glide(:box(viewer.camera.scene, :back))
   viewer.send([:tick(250ms), :move(0, center), :tick(250ms)])
   before = viewer.camera
-  viewer.send([:press(0, center, :orbit)])
+  viewer.send([:press(0, center, each(:orbit, :look))])
   expect viewer.camera.view_matrix() == before.view_matrix()
   expect viewer.camera.projection_matrix() == before.projection_matrix()
   expect not viewer.camera.is_gliding()
@@ -87,6 +87,18 @@ test "a call that can change the view stops a glide, even if it changes nothing"
   }
 
   expect not camera.is_gliding() and camera.eye().x.is_near(3.6825, 5e-5)
+}
+
+test "a stopped glide keeps the style and projection that it had on the way" {
+  var viewer = Viewer.of_cube(), goal = Viewer.of_cube().camera
+  goal.set_style(:free)
+  viewer.camera.set_projection(:parallel)
+  viewer.glide(:view(goal.save()))
+  viewer.send([:tick(500ms)])
+  eye = viewer.camera.eye()
+  viewer.send([:press(0, center, :look), :move(0, screen), :tick(5s)])
+  expect viewer.camera.style() == :free and viewer.camera.projection() == :perspective
+  expect viewer.camera.eye() == eye
 }
 
 test "hovering, releases, a cancel, a resize and a new scene leave a glide running" {
