@@ -88,6 +88,13 @@ pub fn Controls.new(speeds: Speeds = Speeds {}) -> Controls { Controls { speeds 
 // Whether ticks would fly the camera. An app that only draws on demand needs frames until it ends.
 pub fn Controls.is_flying(self) -> Bool { @heading() is not none }
 
+// Whether just one pointer is pressed, and that for a look.
+internal spec fn Controls.is_looking(self) -> Bool {
+  @contacts.size == 1 and @contacts[0].drag == :look
+}
+
+internal spec fn Controls.has_no_pointers(self) -> Bool { @contacts.is_empty() }
+
 // Starts a glide from where the camera is, and lets go of all pointers and keys. Ticks then move
 // the camera until it arrives, or until the user or the app moves it some other way.
 pub fn Controls.glide(edit self, edit camera: Camera, goal: Goal, duration: Duration)
@@ -114,6 +121,10 @@ pub fn Controls.handle(edit self, edit camera: Camera, event: Event, depth_at: f
 
   claim if event is :release(_) | :key_up(_) | :cancel { identical(camera, old camera) }
   claim if event is :move(_, _) and (old @contacts).is_empty() { identical(camera, old camera) }
+
+  claim if event is :move(_, _) and (old self).is_looking() {
+    @is_looking() and camera.has_only_looked(old camera)
+  }
 
   // An event may take several moves, and a late one may fail.
   var controls = self, moved = camera

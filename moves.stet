@@ -108,6 +108,13 @@ pub fn Camera.pan(edit self, pixels: Vec2<F64>) fails Problem {
 // Turns the camera about its eye, so that what was drawn at the pixel `from` is drawn at `to`. A
 // turntable lets it slip if it can't follow. A parallel view has nowhere to stand, so it pans.
 pub fn Camera.look(edit self, from: Vec2<F64>, to: Vec2<F64>) fails Problem {
+  claim @has_only_looked(old self)
+
+  spec has_bad_pixel = Pixel.of(from) is none or Pixel.of(to) is none
+
+  claim if has_bad_pixel { fails }
+  claim if not has_bad_pixel and (old self).projection() == :perspective { succeeds }
+
   (start, end) = (checked_pixel(from), checked_pixel(to))
   match @view.lens {
     :perspective =>
@@ -116,4 +123,12 @@ pub fn Camera.look(edit self, from: Vec2<F64>, to: Vec2<F64>) fails Problem {
   }
 
   @stop_glide()
+}
+
+// Whether this camera has kept all that a look must leave alone.
+internal spec fn Camera.has_only_looked(self, before: Camera) -> Bool {
+  identical(@pivot(), before.pivot())
+    and @style() == before.style()
+    and @projection() == before.projection()
+    and (before.projection() == :parallel or identical(@eye(), before.eye()))
 }

@@ -29,6 +29,31 @@ pub fn fly_over_empty_space(edit controls: Controls, edit camera: Camera, elapse
   controls.handle(edit camera, :tick(elapsed), _ => none)
 }
 
+// From its press to its release, a look never moves a perspective eye, wherever the pointer goes.
+pub fn look_around(
+  edit controls: Controls,
+  edit camera: Camera,
+  pointer: Int,
+  start: Vec2<F64>,
+  path: [Vec2<F64>],
+  depth: F64?,
+) {
+  proved require controls.has_no_pointers()
+  require camera.projection() == :perspective
+
+  claim identical(camera.eye(), (old camera).eye())
+
+  controls.handle(edit camera, :press(pointer, start, :look), _ => depth)
+  for pixel in path {
+    invariant controls.is_looking() and camera.projection() == :perspective
+    invariant identical(camera.eye(), (old camera).eye())
+
+    controls.handle(edit camera, :move(pointer, pixel), _ => depth)
+  }
+
+  controls.handle(edit camera, :release(pointer), _ => depth)
+}
+
 // Switching to parallel and straight back leaves the picture as it was, wherever the pivot is.
 pub fn switch_to_parallel_and_back(edit camera: Camera) {
   require camera.projection() == :perspective
