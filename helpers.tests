@@ -39,8 +39,8 @@ pub fn shows(camera: Camera, box: Bounds<F64>) -> Bool {
   })
 }
 
-// An app that shows its scene as a solid box.
-pub data Viewer { camera: Camera, controls: Controls }
+// An app that shows solid boxes. If it lists none, its whole scene is one.
+pub data Viewer { camera: Camera, controls: Controls, solids: List<Bounds<F64>> = [] }
 
 pub fn Viewer.new() -> Viewer {
   Viewer { camera: Camera.new(screen, model), controls: Controls.new() }
@@ -56,6 +56,17 @@ pub fn Viewer.of_cube() -> Viewer {
   viewer
 }
 
+// Stands at (0, 1.5, 4) between two walls. One is 1 behind, and the pivot is on the other, 9 ahead.
+pub fn Viewer.in_room() -> Viewer {
+  ahead = Bounds { low: vec3(-5.0, 0.0, -5.2), high: vec3(5.0, 3.0, -5.0) }
+  behind = Bounds { low: vec3(-5.0, 0.0, 5.0), high: vec3(5.0, 3.0, 5.2) }
+  var camera = Camera.new(screen, ahead.union(behind))
+  camera.look_from(:front)
+  camera.set_pivot(vec3(0.0, 1.5, -5.0))
+  camera.zoom(screen / 2.0, none, camera.distance() / 9.0)
+  Viewer { camera, controls: Controls.new(), solids: [ahead, behind] }
+}
+
 // Is 500 ms into a glide of 1 s from there to the cube's back. The eye is at (3.6825, 0, 0).
 pub fn Viewer.halfway_to_back() -> Viewer {
   var viewer = Viewer.of_cube()
@@ -65,9 +76,11 @@ pub fn Viewer.halfway_to_back() -> Viewer {
 }
 
 pub fn Viewer.send(edit self, events: [Event]) {
-  scene = @camera.scene
+  solids: List<Bounds<F64>> = if @solids.is_empty() { [@camera.scene] } else { @solids }
   for event in events {
-    @controls.handle(edit @camera, event, probe => probe.ray.intersect_bounds(scene))
+    @controls.handle(edit @camera, event, probe => {
+      solids.filter_map(solid => probe.ray.intersect_bounds(solid)).min()
+    })
   }
 }
 
