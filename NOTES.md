@@ -26,6 +26,9 @@
     but for rounding. Facing the same way includes which way is up in the picture.
 13. In perspective, looking around never moves the eye at all.
 14. A look's moves never change the pivot, the style or the projection.
+15. With the fingers back at their first spread, a pinch has left the eye where a pan would have,
+    but for rounding, whichever finger reported first. In the free style, this is for fingers that
+    end at their first angle too.
 
 ## Other rules
 - Pressing or zooming with the pointer over a surface makes that point the pivot. Over empty space
@@ -42,7 +45,7 @@
 - A zoom stops at the clearance, which by default is 1/10,000 of the scene's diagonal, and backs
   away to 100 diagonals. The clearance is never under a billionth of the largest coordinate.
 - Only zooming in is stopped by a surface. An orbit, a pan, a pinch's slide, a zoom out or a glide
-  passes through one.
+  passes through one, and so does a pinch that's undoing its own zoom out.
 - A zoom out from a surface that's too near to be drawn starts from the clearance.
 - A new camera is a perspective turntable that frames the scene from the isometric side.
 - The front is seen from +z if y is up, and from -y if z is up. The right side is seen from +x.
@@ -59,6 +62,20 @@
 - Boxes must be within 1e18 of the origin and the camera within 1e30, and a viewport's sides are 1
   to 1e6 pixels, so that no arithmetic overflows. A switch to parallel is refused if putting the
   pivot straight ahead would take it beyond 1e30.
+
+## Other rules, of pinches
+- The held point is under the middle as it was just before the pinch's first move. Over empty space
+  it's at the pivot's depth, and the pivot is treated as a press would treat it.
+- The surface that slows a pinch is the one under the middle as it was just before that move. If the
+  pinch had zoomed out, it's looked for from where the eye is once that has been undone.
+- That surface's distance is divided by the change of spread in the move. It's never left farther
+  than if it had been under the middle since the first spread.
+- Closing the fingers never zooms in, and opening them never zooms out. So a zoom that was slowed
+  catches up with the spread at the first opening move that has nothing nearer under it.
+- Fingers less than a pixel apart are on the same pixel. A move to or from there only pans, by what's
+  under their middle.
+- A resize, or a second press of one of its fingers, starts a pinch afresh. A new scene or a third
+  finger doesn't.
 
 ## Other rules, of looks
 - In perspective, each move of a look turns the camera about its eye, so that what was under the

@@ -1,7 +1,7 @@
 // A camera's state. Its parts work out the picture that it sees, and change it. A method that
 // changes a camera checks everything first, so one that fails leaves it as it was.
 
-part flight, framing, gliding, lens, moves, picking, picture, terms, zooming
+part flight, framing, gliding, lens, moves, picking, picture, pinching, terms, zooming
 part proofs/clipping, proofs/corners, proofs/fitting, proofs/frames
 part proofs/pictures, proofs/planes, proofs/switches, proofs/zooms
 

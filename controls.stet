@@ -1,11 +1,11 @@
-// Turns input events into moves of a camera. It remembers only what's held down, and nothing about
-// the world, so the camera can be framed or recalled in the middle of a gesture.
+// Turns input events into moves of a camera. The camera can be framed or recalled in the middle of
+// a gesture: a drag remembers nothing about the world, and a pinch starts afresh.
 
 import vectors { Vec2, Vec3, vec3 }
 import extra/space
 import extra/space/shapes { Ray }
 
-import ./camera { Camera, Goal }
+import ./camera { Camera, Goal, Pinch }
 import ./inputs { Pixel, Problem, checked_pixel }
 
 // What dragging one pointer does. The caller chooses, by the button or the modifier keys.
@@ -81,6 +81,9 @@ pub type Controls {
 
   // Where a pointer last was, whether or not it was pressed.
   cursor: Pixel? = none,
+
+  // The pinch of the first two contacts, once one of them has moved.
+  pinch: Pinch? = none,
 }
 
 pub fn Controls.new(speeds: Speeds = Speeds {}) -> Controls { Controls { speeds } }
@@ -171,9 +174,11 @@ fn Controls.apply(edit self, edit camera: Camera, event: Event, depth_at: fn(Pro
 fn Controls.let_go(edit self) {
   @contacts.clear()
   @keys.clear()
+  @pinch = none
 }
 
 fn Controls.release(edit self, pointer: Int) {
+  if @contacts.first_items(2).any(contact => contact.pointer == pointer) { @pinch = none }
   @contacts.retain(contact => contact.pointer != pointer)
 }
 
@@ -189,7 +194,7 @@ fn Controls.move(
   if @contacts.size == 1 {
     @drag(edit camera, contact, pixel, depth_at)
   } else if index < 2 {
-    pinch(edit camera, @contacts[1 - index].pixel, contact.pixel, pixel, depth_at)
+    @move_finger(edit camera, @contacts[1 - index].pixel, contact.pixel, pixel, depth_at)
   }
 
   @contacts[index].pixel = pixel
@@ -236,19 +241,47 @@ fn Controls.axis(self, plus: Key, minus: Key) -> F64 {
 }
 
 // Follows one finger of a pinch, while the other is `still`.
-fn pinch(edit camera: Camera, still: Pixel, from: Pixel, to: Pixel, depth_at: fn(Probe) -> F64?) {
+fn Controls.move_finger(
+  edit self,
+  edit camera: Camera,
+  still: Pixel,
+  from: Pixel,
+  to: Pixel,
+  depth_at: fn(Probe) -> F64?,
+) {
   middle = (still + from) / 2.0
   (before, after) = (from - still, to - still)
 
   // Fingers on the same pixel have no spread or direction to compare.
-  if min(before.length(), after.length()) >= 1.0 {
-    zoom_at(edit camera, middle, after.length() / before.length(), depth_at)
-    camera.twist(middle, space.signed_angle_between(before, after).to_degrees())
-  } else {
+  if min(before.length(), after.length()) < 1.0 {
     camera.grab(middle, depth_under(camera, middle, depth_at))
+    camera.pan((to - from) / 2.0)
+    @pinch = none
+    return
   }
 
-  camera.pan((to - from) / 2.0)
+  is_first_move = not (@pinch is some(last) and camera.is_held_by(last))
+  if is_first_move {
+    depth = depth_under(camera, middle, depth_at)
+    camera.grab(middle, depth)
+    @pinch = camera.pinch_at(middle, depth, before.length())
+  }
+
+  edit pinch = @pinch else panic("the pinch has begun")
+  var surface: F64? = none
+  if not is_first_move
+      and after.length() > pinch.first_spread
+      and camera.projection() is :perspective {
+    // A zoom out is undone before asking, since a wall that it backed through would hide the rest.
+    if before.length() < pinch.first_spread {
+      camera.follow_pinch(edit pinch, middle, pinch.first_spread, none)
+    }
+
+    surface = depth_under(camera, middle, depth_at)
+  }
+
+  camera.twist(middle, space.signed_angle_between(before, after).to_degrees())
+  camera.follow_pinch(edit pinch, (still + to) / 2.0, after.length(), surface)
 }
 
 fn zoom_at(edit camera: Camera, pixel: Vec2<F64>, factor: F64, depth_at: fn(Probe) -> F64?) {

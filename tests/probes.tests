@@ -36,6 +36,12 @@ test "a pinch asks once, about the pixel between the fingers" {
   expect asked_by_last(pinch + [:move(each(1, 2), each(third, first))]) == [(first + second) / 2.0]
 }
 
+test "after its first move, a pinch only asks while it's beyond its first spread" {
+  pinch: List<Event> = [:press(1, first, :orbit), :press(2, second, :orbit), :move(1, third)]
+  expect asked_by_last(pinch + [:move(1, first - vec2(1.0, 0.0))]) == [(third + second) / 2.0]
+  expect asked_by_last(pinch + [:move(1, first + vec2(each(0.0, 1.0), 0.0))]) == []
+}
+
 test "flight asks about the cursor, or the picture's center until there is one" {
   expect asked_by_last([:move(0, first), :key_down(:left), :tick(1s)]) == [first]
   expect asked_by_last([:key_down(:left), :tick(1s)]) == [screen / 2.0]

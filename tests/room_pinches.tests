@@ -1,6 +1,6 @@
 // Pinches in a room, where there are surfaces both behind the eye and ahead of it.
 
-import orbit { Event, Style }
+import orbit { Controls, Event, Style }
 import vectors { vec2, vec3 }
 import extra/space { Bounds }
 
@@ -55,4 +55,88 @@ test "the panel then slows a zoom, which closing the fingers undoes" {
   expect viewer.has_eye_at(-2.8995, 1.5, 1.0) and is_near(viewer.camera.pivot(), on_wall)
   viewer.send([move(2, 650.0)])
   expect viewer.has_eye_at(-2.4853, 1.5, 4.0)
+}
+
+test "a wall that the pinch backed through doesn't hide a surface that should slow it" {
+  var viewer = slid_past_panel()
+  viewer.send([move(1, 600.0)])
+  expect viewer.camera.eye().z > 5.2
+  viewer.send([move(2, 1000.0)])
+  expect viewer.camera.eye().z.is_near(1.0, 1e-9)
+}
+
+test "a zoom that stopped short of the panel is undone by the spread" {
+  var viewer = slid_past_panel()
+  viewer.send([move(2, 1e9)])
+  expect viewer.camera.eye().z.is_near(viewer.camera.clearance(), 1e-6)
+  viewer.send([move(2, 650.0)])
+  expect viewer.has_eye_at(-2.4853, 1.5, 4.0)
+}
+
+test "a slowed zoom catches up when the fingers open with nothing nearer under them" {
+  var viewer = slid_past_panel()
+  viewer.send([move(2, 950.0)])
+  _ = viewer.solids.pop()
+  viewer.send([move(2, 950.0), move(2, 900.0)])
+  expect viewer.camera.eye().z.is_near(1.0, 1e-9)
+  viewer.send([move(2, 950.0)])
+  expect viewer.camera.eye().z.is_near(-5.0 + 9.0 / 4.0, 1e-9)
+}
+
+// The fingers have closed to 550 and 640. The left one is over empty space, so a new press of it
+// doesn't move the pivot.
+fn closing_over_panel() -> Viewer {
+  var viewer = slid_past_panel()
+  viewer.solids = [Bounds { ..panel, low: vec3(-1.3, 0.0, -0.1) }]
+  viewer.send([move(2, 640.0)])
+  viewer
+}
+
+test "a pinch starts afresh when its fingers change or meet, or something else moves the view" {
+  var viewer = closing_over_panel()
+  (left, right) = (vec2(550.0, 300.0), vec2(640.0, 300.0))
+  match each(0..12) {
+    0 => viewer.send([:release(1), :press(1, left, :orbit)])
+    1 => viewer.send([:press(3, left, :orbit), :release(1)])
+    2 => viewer.send([:press(2, right, :orbit)])
+    3 => viewer.send([:cancel, :press(1, left, :look), :press(2, right, :look)])
+    4 => viewer.send([move(2, 550.0), move(2, 640.0)])
+    5 => viewer.send([:wheel(left, 0.1)])
+    6 => viewer.send([:key_down(:up), :tick(1ms)])
+    7 => viewer.camera.set_pivot(vec3(0.0, 1.0, -5.0))
+    8 => viewer.camera.orbit(0.1, 0.0)
+    9 => viewer.camera.recall(Viewer.in_room().camera.save())
+    10 => viewer.camera.set_projection(:parallel)
+    else => viewer.camera.resize(vec2(790.0, 600.0))
+  }
+
+  var fresh = Viewer { ..viewer, controls: Controls.new() }
+  fresh.send([:press(1, left, :orbit), :press(2, right, :orbit)])
+  fresh.camera = viewer.camera
+  viewer.send([move(2, 650.0)])
+  fresh.send([move(2, 650.0)])
+  expect viewer.camera == fresh.camera
+}
+
+test "anything else leaves a pinch its hold" {
+  var viewer = closing_over_panel()
+  match each(0..6) {
+    0 => viewer.send([:press(3, vec2(5.0, 5.0), :orbit), move(3, 600.0), :release(3)])
+    1 => viewer.send([move(7, 600.0), :release(7)])
+    2 => viewer.send([:tick(1s), :key_down(:up), :key_up(:up)])
+    3 => viewer.camera.set_scene(viewer.camera.scene.expand(1.0))
+    4 => viewer.camera.resize(viewer.camera.viewport)
+    else => expect viewer.send([move(2, F64.nan())]) fails :bad_pixel
+  }
+
+  viewer.send([move(2, 650.0)])
+  expect viewer.has_eye_at(-2.4853, 1.5, 4.0) and is_near(viewer.camera.pivot(), on_wall)
+}
+
+test "a bad depth in the middle of a pinch is refused, and changes nothing" {
+  var viewer = closing_over_panel()
+  before = viewer
+  depth = each(-1.0, F64.nan())
+  expect viewer.controls.handle(edit viewer.camera, move(2, 700.0), _ => depth) fails :bad_depth
+  expect viewer == before
 }
