@@ -1,7 +1,7 @@
 import vectors { Vec3, vec2, vec3 }
 
 import ../camera { Projection }
-import ../controls { Key }
+import ../controls { Drag, Event, Key }
 import ../helpers { Viewer, drawn_at, is_near, model, screen }
 
 // Faces the model's front, with the cursor over empty space.
@@ -211,6 +211,39 @@ test "a flight's pivot is the last surface that was under the cursor" (
     viewer.send([:move(0, cursor), :key_down(leg.key), :tick(elapsed), :key_up(leg.key)])
     expect viewer.camera.pivot() == pivot
   }
+}
+
+test "holding a look makes no difference to a flight" (projection: Projection, legs: List<Leg>) {
+  var holding = Viewer.in_room()
+  holding.camera.set_projection(projection)
+  var from = screen / 2.0
+  holding.send([:press(0, from, :look)])
+  var hovering = copy holding
+  hovering.send([:release(0)])
+  for leg in legs {
+    // The cursor leaves the viewport at times.
+    to = screen / 2.0 + vec2(F64(leg.x), F64(leg.y)) * 4.0
+    hovering.camera.look(from, to)
+    from = to
+
+    elapsed = Duration.from_ms(leg.milliseconds)
+    events: List<Event> = [:move(0, to), :key_down(leg.key), :tick(elapsed), :key_up(leg.key)]
+    holding.send(events)
+    hovering.send(events)
+    expect holding.camera == hovering.camera
+  }
+}
+
+test "any other drag, and any pinch, keeps its pivot through a flight" (
+  drags: List<Drag>,
+  key: Key,
+) {
+  if drags is [] | [:look] { return }
+  var viewer = Viewer.in_room()
+  for pointer, drag in drags { viewer.send([:press(pointer, screen / 2.0, drag)]) }
+  viewer.camera.set_pivot(vec3(1.0, 1.0, 1.0))
+  viewer.send([:key_down(key), :tick(20ms)])
+  expect viewer.camera.pivot() == vec3(1.0, 1.0, 1.0)
 }
 
 test "time can't run backward" {
