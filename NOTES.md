@@ -35,7 +35,8 @@
   the pivot stays, unless it's behind a perspective camera, and its depth stands in for the
   surface's. A second finger's press doesn't choose a pivot.
 - Flight leaves the pivot where it is in the world, even behind the camera. With the cursor over a
-  surface and no drag going on, that point becomes the pivot. Flight passes through surfaces.
+  surface, that point becomes the pivot, except during a pinch or a drag that isn't a look. Flight
+  passes through surfaces.
 - The cursor is at the pixel of the last event that had one, or at the picture's center before any
   has. Outside the viewport, flight takes it to be over empty space.
 - In perspective, flight's speed is scaled to the straight-line distance from the eye to the pivot.

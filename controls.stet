@@ -92,9 +92,7 @@ pub fn Controls.new(speeds: Speeds = Speeds {}) -> Controls { Controls { speeds 
 pub fn Controls.is_flying(self) -> Bool { @heading() is not none }
 
 // Whether just one pointer is pressed, and that for a look.
-internal spec fn Controls.is_looking(self) -> Bool {
-  @contacts.size == 1 and @contacts[0].drag == :look
-}
+internal fn Controls.is_looking(self) -> Bool { @contacts.size == 1 and @contacts[0].drag == :look }
 
 internal spec fn Controls.has_no_pointers(self) -> Bool { @contacts.is_empty() }
 
@@ -220,11 +218,11 @@ fn Controls.drag(
 fn Controls.fly(self, edit camera: Camera, elapsed: Duration, depth_at: fn(Probe) -> F64?) {
   heading = @heading() else return
 
-  // A drag keeps the pivot that it began with. Empty space isn't grabbed, since that would move a
-  // pivot that's behind the camera.
+  // A pinch or a drag keeps the pivot that it began with, except a look, which doesn't move about
+  // it. Empty space isn't grabbed, since that would move a pivot that's behind the camera.
   cursor = @cursor else { camera.viewport / 2.0 }
   is_in_picture = 0.0 <= cursor.x < camera.viewport.x and 0.0 <= cursor.y < camera.viewport.y
-  if @contacts.is_empty() and is_in_picture {
+  if (@contacts.is_empty() or @is_looking()) and is_in_picture {
     if depth_under(camera, cursor, depth_at) is some(depth) { camera.grab(cursor, depth) }
   }
 
