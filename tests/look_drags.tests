@@ -110,3 +110,36 @@ test "flight slows at a wall while a look is held" {
   expect viewer.has_eye_at(-3.7002, 1.5, -4.933)
   expect is_near(viewer.camera.pivot(), vec3(-3.699, 1.5, -5.0), 5e-5)
 }
+
+// Seven drags over empty space make a turn of 361 degrees.
+fn looked_all_around() -> Viewer {
+  var viewer = Viewer.of_cube()
+  for _ in 0..7 {
+    viewer.send([:press(0, vec2(50.0, 20.0), :look), :move(0, vec2(750.0, 20.0)), :release(0)])
+  }
+
+  viewer
+}
+
+test "after looking all the way around, a switch to parallel keeps the model's size" {
+  var viewer = looked_all_around()
+  expect viewer.camera.pivot() == origin
+  for projection in [Projection.perspective, :parallel] {
+    viewer.camera.set_projection(projection)
+    pixel = drawn_at(viewer.camera, vec3(0.0, 1.0, 0.0)).xy()
+    expect (pixel - vec2(413.7755, 103.285)).max_abs_component() <= 5e-5
+  }
+}
+
+test "after looking all the way around, an orbit turns the model where it stands" {
+  var viewer = looked_all_around()
+  viewer.send([:press(0, start, :orbit), :move(0, vec2(250.0, 100.0))])
+  expect viewer.has_eye_at(-2.6039, 0.0, 2.6039)
+}
+
+test "any other press over empty space replaces a pivot that's behind the camera" {
+  var viewer = Viewer.of_cube()
+  viewer.camera.set_pivot(viewer.camera.eye() + vec3(0.0, 0.0, 2.0))
+  viewer.send([:press(0, start, each(:orbit, :pan, :zoom))])
+  expect is_near(viewer.camera.pivot(), viewer.camera.ray(start).at(2.0))
+}
