@@ -54,6 +54,28 @@ pub fn look_around(
   controls.handle(edit camera, :release(pointer), _ => depth)
 }
 
+// Looking around over empty space never moves the pivot, from the press to the release.
+pub fn look_over_empty_space(
+  edit controls: Controls,
+  edit camera: Camera,
+  pointer: Int,
+  start: Vec2<F64>,
+  path: [Vec2<F64>],
+) {
+  proved require controls.has_no_pointers()
+
+  claim identical(camera.pivot(), (old camera).pivot())
+
+  controls.handle(edit camera, :press(pointer, start, :look), _ => none)
+  for pixel in path {
+    invariant controls.is_looking() and identical(camera.pivot(), (old camera).pivot())
+
+    controls.handle(edit camera, :move(pointer, pixel), _ => none)
+  }
+
+  controls.handle(edit camera, :release(pointer), _ => none)
+}
+
 // Switching to parallel and straight back leaves the picture as it was, wherever the pivot is.
 pub fn switch_to_parallel_and_back(edit camera: Camera) {
   require camera.projection() == :perspective
