@@ -29,11 +29,12 @@
 15. With the fingers back at their first spread, a pinch has left the eye where a pan would have,
     but for rounding, whichever finger reported first. In the free style, this is for fingers that
     end at their first angle too.
+16. Looking around over empty space never moves the pivot, presses included.
 
 ## Other rules
 - Pressing or zooming with the pointer over a surface makes that point the pivot. Over empty space
   the pivot stays, unless it's behind a perspective camera, and its depth stands in for the
-  surface's. A second finger's press doesn't choose a pivot.
+  surface's. A look's press leaves it even there. A second finger's press doesn't choose a pivot.
 - Flight leaves the pivot where it is in the world, even behind the camera. With the cursor over a
   surface, that point becomes the pivot, except during a pinch or a drag that isn't a look. Flight
   passes through surfaces.
@@ -66,7 +67,7 @@
 
 ## Other rules, of pinches
 - The held point is under the middle as it was just before the pinch's first move. Over empty space
-  it's at the pivot's depth, and the pivot is treated as a press would treat it.
+  it's at the pivot's depth, and the pivot is treated as a zoom would treat it.
 - The surface that slows a pinch is the one under the middle as it was just before that move. If the
   pinch had zoomed out, it's looked for from where the eye is once that has been undone.
 - That surface's distance is divided by the change of spread in the move. It's never left farther
@@ -80,7 +81,7 @@
 
 ## Other rules, of looks
 - In perspective, each move of a look turns the camera about its eye, so that what was under the
-  pointer stays under it. It asks for no depth, and no speed applies. Its press is like any other.
+  pointer stays under it. It asks for no depth, and no speed applies.
 - A free camera makes the shortest rotation that does it. A turntable changes its heading and tilt.
   If two turns would do, it takes the one that's the smaller as a single rotation.
 - If no turn would do, or only a flip, a turntable's heading changes by the angle that the pointer

@@ -141,7 +141,12 @@ fn Controls.apply(edit self, edit camera: Camera, event: Event, depth_at: fn(Pro
       start = checked_pixel(pixel)
       camera.stop_glide()
       @release(pointer)
-      if @contacts.is_empty() { camera.grab(start, depth_under(camera, start, depth_at)) }
+      if @contacts.is_empty() {
+        // Grabbing empty space moves a pivot that's behind the camera, where a look may leave it.
+        depth = depth_under(camera, start, depth_at)
+        if depth is not none or drag != :look { camera.grab(start, depth) }
+      }
+
       @contacts.push(Contact { pointer, drag, start, pixel: start })
     }
     :move(pointer, pixel) => @move(edit camera, pointer, checked_pixel(pixel), depth_at)
