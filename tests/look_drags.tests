@@ -143,3 +143,39 @@ test "any other press over empty space replaces a pivot that's behind the camera
   viewer.send([:press(0, start, each(:orbit, :pan, :zoom))])
   expect is_near(viewer.camera.pivot(), viewer.camera.ray(start).at(2.0))
 }
+
+test "a tiny look across a pole barely turns the picture" {
+  var viewer = Viewer.of_cube()
+  viewer.camera.look_from(:top)
+  viewer.send([:press(0, vec2(405.0, 300.0), :look), :move(0, vec2(395.0, 300.0))])
+  expect viewer.faces(0.0, -1.0, 0.0) and has_right(viewer, 0.9999, 0.0, 0.0138)
+}
+
+test "a push against a pole, just beside it, turns nothing" {
+  var viewer = Viewer.of_cube()
+  viewer.camera.look_from(:top)
+  var camera = copy viewer.camera
+  axes = camera.axes()
+  camera.look(vec2(401.0, 301.0), vec2(401.0, 300.0))
+  expect camera.axes() == axes
+
+  viewer.send([:press(0, vec2(402.0, 500.0), :look)])
+  for y in reverse 100..500 {
+    viewer.send([:move(0, vec2(402.0, F64(y)))])
+    expect viewer.camera.axes() == axes
+  }
+}
+
+test "a sideways look holds its point at a tilt of 70 degrees, and slips at 80" {
+  var held = Viewer.of_cube(), slipped = copy held
+  to = vec2(410.0, 300.0)
+  held.camera.orbit(0.0, 70.0)
+  point = held.camera.ray(center).at(1.0)
+  held.camera.look(center, to)
+  expect held.draws(point, to) and has_right(held, 0.9992, 0.0, -0.0404)
+
+  slipped.camera.orbit(0.0, 80.0)
+  slipped.camera.look(center, to)
+  expect slipped.camera.axes().z.y.asin().to_degrees().is_near(80.0, 1e-9)
+  expect has_right(slipped, 0.9999, 0.0, -0.0138)
+}
