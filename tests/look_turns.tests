@@ -79,8 +79,18 @@ fn check_turntable(start: Start, from: Vec2<F64>, to: Vec2<F64>) {
   after.look(from, to)
   expect after.axes().x.dot(sky) == 0.0 and after.axes().y.dot(sky) >= 0.0
 
+  var slipped = copy before
+  slipped.orbit(
+    degrees_right(before, point) - degrees_right(before, pointer),
+    degrees_up(before, pointer) - degrees_up(before, point),
+  )
+
   choices = turntables_seeing(before, sky, point, to)
+  limit = 4.0 * space.angle_between(point, pointer)
   if is_near(seen_at(after, to), point, 1e-6) {
+    // Far to the side, a slip can be over the limit, and happen to leave the point under the
+    // pointer.
+    expect angle_between(before, after) <= limit + 1e-6 or angle_between(after, slipped) < 1e-9
     expect choices.all(
       choice => angle_between(before, after) <= angle_between(before, choice) + 1e-6
     )
@@ -94,17 +104,12 @@ fn check_turntable(start: Start, from: Vec2<F64>, to: Vec2<F64>) {
     return
   }
 
-  // The point slipped, so any turn that would have held it has to be a flip.
+  // The point slipped, so any turn that would have held it has to be over the limit, or a flip.
   for choice in choices {
+    if angle_between(before, choice) > limit - 1e-6 { continue }
     expect ahead(before, sky, point) < 0.0 < ahead(choice, sky, point)
     expect ahead(before, sky, pointer) < 0.0 or choice.axes().x.dot(before.axes().x) < 0.0
   }
-
-  var slipped = copy before
-  slipped.orbit(
-    degrees_right(before, point) - degrees_right(before, pointer),
-    degrees_up(before, pointer) - degrees_up(before, point),
-  )
 
   expect angle_between(after, slipped) < 1e-9
 }
@@ -127,6 +132,23 @@ test "so it does between all the pixels of a grid, near a pole" {
   for from in grid {
     for to in grid { check_turntable(start, from, to) }
   }
+}
+
+test "in an ordinary picture, no look turns more than four times as far as the pointer did" (
+  up: Up,
+  tilt: i8,
+  from: (i8, i8),
+  step: (i8, i8),
+) {
+  // The smaller scales keep both pixels near the center, where a camera at a pole draws that pole.
+  scale = each(0.01, 0.1, 1.5)
+  start = screen / 2.0 + vec2(F64(from.0), F64(from.1)) * scale
+  end = start + vec2(F64(step.0), F64(step.1)) * scale
+  before = Start { up, field_of_view: 45.0, heading: 0, tilt }.camera(each(Style.all))
+  var after = copy before
+  after.look(start, end)
+  pointer_angle = space.angle_between(seen_at(before, start), seen_at(before, end))
+  expect angle_between(before, after) <= 4.0 * pointer_angle + 1e-9
 }
 
 test "a free camera makes the shortest rotation" (start: Start, from: Spot, to: Spot) {
