@@ -1,11 +1,14 @@
 # Notes
 
 ## Open questions
-1. Should a turntable's look slip where the only turn that would hold the point is a flip? Look
-   straight down, press below the picture's center, and move up by one pixel. The tilt can't go on,
-   but a half turn of the heading would hold the point, with the picture upside down. The ticket
-   allows a slip only if no turn would do. Rule 2 outranks it, so today the point slips. "Other
-   rules, of looks" says which turns count as flips.
+1. Should a look's slip be limited too? More than 75 degrees to the side of the line of sight, which
+   takes a very wide picture or a drag far outside it, the rule for a slip can itself tilt a turntable
+   more than four times as far as the pointer moved. With a field of view of 170 at 800 by 600, a look
+   from (0, 295) to (0, 305) is 1.4 degrees, and tilts by 21.6. That even leaves the point under the
+   pointer, which is at odds with rule 17. The ticket keeps the rule for a slip, so today it stands.
+2. Should a pinch that was slowed catch up at once? Open it to four times its spread over a panel, and
+   slide off the panel's edge. The ticket has the held point's size follow the spread, so today the
+   eye jumps forward to make up what the panel held back. It passes through nothing under the middle.
 
 ## Rules that must always hold
 1. Choosing a new pivot never shifts the picture.
@@ -30,6 +33,7 @@
     but for rounding, whichever finger reported first. In the free style, this is for fingers that
     end at their first angle too.
 16. Looking around over empty space never moves the pivot, presses included.
+17. A turntable's look never holds a point by turning more than four times as far as the pointer did.
 
 ## Other rules
 - Pressing or zooming with the pointer over a surface makes that point the pivot. Over empty space
@@ -84,8 +88,10 @@
   pointer stays under it. It asks for no depth, and no speed applies.
 - A free camera makes the shortest rotation that does it. A turntable changes its heading and tilt.
   If two turns would do, it takes the one that's the smaller as a single rotation.
-- If no turn would do, or only a flip, a turntable's heading changes by the angle that the pointer
-  moved across the picture, and its tilt by the angle that it moved up or down, as far as a pole.
+- A turn won't do if it's a flip, or a rotation of more than four times the angle between the
+  pointer's two directions from the eye. If none would, the point slips: a turntable's heading changes
+  by the angle that the pointer moved across the picture, and its tilt by the angle that it moved up
+  or down, as far as a pole.
 - A point is beyond a pole if it's drawn above the zenith or below the nadir. If the tilt can't
   follow such a point, a turn that brings it around to the pole's near side is a flip, unless the
   pointer crossed to that side too and the heading changes by at most a quarter turn.

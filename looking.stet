@@ -13,12 +13,24 @@ pub data Turn { yaw: Angle, pitch: Angle }
 // square root can raise to 1e-7 radians.
 const quarter_turn = 90.0 + 1e-5
 
+// How many times as far as the pointer a camera may turn to hold a point. Near a pole, it would
+// otherwise spin the picture around for a move of one pixel.
+const greatest_gain = 4.0
+
 // Returns the turn after which what's in the direction `from` is in the direction `to`. If there's
-// none, or only a flip, it returns one that lets the point slip, and the caller stops it at a pole.
+// none within the limit, it returns one that lets the point slip, and the caller stops it at a
+// pole.
 pub fn turn_to_follow(pitch: Pitch, from: Vec3<F64>, to: Vec3<F64>) -> Turn {
-  (direct, around) = exact_turns(pitch, from, to) else return slipping_turn(from, to)
+  limit = greatest_gain * space.angle_between(from, to).to_degrees()
+  if holding_turn(pitch, from, to) is some(turn) and turn.degrees() <= limit { return turn }
+  slipping_turn(from, to)
+}
+
+// Returns the smallest turn that holds the point. A flip doesn't count.
+fn holding_turn(pitch: Pitch, from: Vec3<F64>, to: Vec3<F64>) -> Turn? {
+  (direct, around) = try exact_turns(pitch, from, to)
   if direct.stays_upright(pitch) {
-    return if around.stays_upright(pitch) and around.size() < direct.size() {
+    return if around.stays_upright(pitch) and around.degrees() < direct.degrees() {
       around
     } else {
       direct
@@ -28,7 +40,7 @@ pub fn turn_to_follow(pitch: Pitch, from: Vec3<F64>, to: Vec3<F64>) -> Turn {
   // Going around the pole is a flip, unless the pointer itself went around, and not over the top.
   has_crossed = is_beyond_pole(untilted(from, pitch)) != is_beyond_pole(untilted(to, pitch))
   is_flip = not has_crossed or around.yaw.abs() > quarter_turn
-  if around.stays_upright(pitch) and not is_flip { around } else { slipping_turn(from, to) }
+  if around.stays_upright(pitch) and not is_flip { around } else { none }
 }
 
 // Returns the turn that keeps the point on its own side of the pole, and the one that takes it
@@ -59,8 +71,8 @@ fn turn_between(before: Vec3<F64>, after: Vec3<F64>, rise: F64) -> Turn {
   Turn.new(yaw, rise - (angle_up(after) - angle_up(before)))
 }
 
-// This is no larger than the pointer's move. Getting the point as near as possible instead would
-// spin the picture around whenever the pointer passed a pole.
+// This turns by the pointer's own angles. Getting the point as near as possible instead would spin
+// the picture around whenever the pointer passed a pole.
 fn slipping_turn(from: Vec3<F64>, to: Vec3<F64>) -> Turn {
   Turn.new(angle_right(to) - angle_right(from), angle_up(to) - angle_up(from))
 }
@@ -74,11 +86,12 @@ fn Turn.new(yaw: F64, pitch: F64) -> Turn {
 
 fn Turn.stays_upright(self, start: Pitch) -> Bool { (start + @pitch).abs() <= quarter_turn }
 
-// Returns a number that grows with the angle of the single rotation that makes this turn. It's the
-// sine of half of that angle.
-fn Turn.size(self) -> F64 {
+// Returns the angle of the single rotation that makes this turn.
+fn Turn.degrees(self) -> F64 {
   half_yaw = space.direction_from_degrees(@yaw / 2.0)
-  half_yaw.y.hypot(half_yaw.x * space.direction_from_degrees(@pitch / 2.0).y)
+  half_pitch = space.direction_from_degrees(@pitch / 2.0)
+  sine = half_yaw.y.hypot(half_yaw.x * half_pitch.y)
+  2.0 * sine.atan2((half_yaw.x * half_pitch.x).abs()).to_degrees()
 }
 
 // Converts a direction to the coordinates of a camera that has the same heading and no tilt.

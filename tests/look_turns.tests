@@ -72,6 +72,16 @@ fn turntables_seeing(
   found
 }
 
+fn slipped(camera: Camera, point: Vec3<F64>, pointer: Vec3<F64>) -> Camera {
+  var turned = copy camera
+  turned.orbit(
+    degrees_right(camera, point) - degrees_right(camera, pointer),
+    degrees_up(camera, pointer) - degrees_up(camera, point),
+  )
+
+  turned
+}
+
 fn check_turntable(start: Start, from: Vec2<F64>, to: Vec2<F64>) {
   (before, sky) = (start.camera(:turntable), start.sky())
   (point, pointer) = (seen_at(before, from), seen_at(before, to))
@@ -79,18 +89,13 @@ fn check_turntable(start: Start, from: Vec2<F64>, to: Vec2<F64>) {
   after.look(from, to)
   expect after.axes().x.dot(sky) == 0.0 and after.axes().y.dot(sky) >= 0.0
 
-  var slipped = copy before
-  slipped.orbit(
-    degrees_right(before, point) - degrees_right(before, pointer),
-    degrees_up(before, pointer) - degrees_up(before, point),
-  )
-
+  is_slip = angle_between(after, slipped(before, point, pointer)) < 1e-9
   choices = turntables_seeing(before, sky, point, to)
   limit = 4.0 * space.angle_between(point, pointer)
   if is_near(seen_at(after, to), point, 1e-6) {
     // Far to the side, a slip can be over the limit, and happen to leave the point under the
     // pointer.
-    expect angle_between(before, after) <= limit + 1e-6 or angle_between(after, slipped) < 1e-9
+    expect angle_between(before, after) <= limit + 1e-6 or is_slip
     expect choices.all(
       choice => angle_between(before, after) <= angle_between(before, choice) + 1e-6
     )
@@ -111,7 +116,7 @@ fn check_turntable(start: Start, from: Vec2<F64>, to: Vec2<F64>) {
     expect ahead(before, sky, pointer) < 0.0 or choice.axes().x.dot(before.axes().x) < 0.0
   }
 
-  expect angle_between(after, slipped) < 1e-9
+  expect is_slip
 }
 
 test "a turntable takes the smaller turn, or slips by its rule" (
@@ -131,6 +136,17 @@ test "so it does between all the pixels of a grid, near a pole" {
 
   for from in grid {
     for to in grid { check_turntable(start, from, to) }
+  }
+}
+
+test "so it does for a pointer that circles a pole closely" {
+  start = Start { up: :y, field_of_view: 45.0, heading: 0, tilt: each(90, -90) }
+  step = each(7.0, -7.0, 45.0, 90.0, -90.0).to_radians()
+  var offset = vec2(100.0, 100.0)
+  for _ in 0..60 {
+    next = offset.rotate(vec2(step.cos(), step.sin()))
+    check_turntable(start, screen / 2.0 + offset, screen / 2.0 + next)
+    offset = next
   }
 }
 
@@ -165,9 +181,18 @@ test "a look follows the horizon out to the farthest pixels" {
   var camera = start.camera(each(Style.all))
   from = vec2(each(-1e9, 0.0, 1e9), 300.0)
   to = vec2(each(-1e9, 0.0, 1e9), each(300.0, 0.0, 1e9))
-  point = seen_at(camera, from)
+  before = camera
+  (point, pointer) = (seen_at(camera, from), seen_at(camera, to))
   camera.look(from, to)
-  expect is_near(seen_at(camera, to), point)
+
+  // Far to one side, going up to the top row is a small angle, but holding it takes a large tilt.
+  is_on_side = from.x != 0.0 or start.field_of_view == 170.0
+  is_same_side = (from.x < 400.0) == (to.x < 400.0)
+  if camera.style() is :turntable and is_on_side and is_same_side and to.y == 0.0 and to.x != 0.0 {
+    expect angle_between(camera, slipped(before, point, pointer)) < 1e-9
+  } else {
+    expect is_near(seen_at(camera, to), point)
+  }
 }
 
 test "any view that could be stored can look between any pixels, in perspective" (

@@ -59,10 +59,10 @@ test "looks take a turntable as far as a pole, and straight back" {
   expect viewer.faces(0.0, 0.9239 * up, -0.3827)
 }
 
-test "a turntable at a pole spins to follow a pointer that circles it" {
+test "a turntable at a pole spins to follow a pointer that circles it widely" {
   (side, down) = each((Side.top, 1.0), (Side.bottom, -1.0))
   step = each(7.0, -7.0, 45.0, 90.0, -90.0).to_radians()
-  var offset = vec2(100.0, 100.0)
+  var offset = vec2(200.0, 200.0)
   for _ in 0..60 {
     next = offset.rotate(vec2(step.cos(), step.sin()))
     var viewer = seen_from(side)
