@@ -163,6 +163,20 @@ test "flying at a surface leaves the pivot on it" {
   expect is_near(viewer.camera.pivot(), vec3(0.0, 0.0, 1.0))
 }
 
+test "a late tick doesn't fly through the model" {
+  var viewer = Viewer.of_cube()
+  viewer.send([:move(0, screen / 2.0), :key_down(:forward), :tick(2s)])
+  expect viewer.has_eye_at(0.0, 0.0, 2.3412)
+  viewer.send([:tick(2s)])
+  expect viewer.has_eye_at(0.0, 0.0, 1.6706)
+}
+
+test "a late tick counts in full when flying backward" {
+  var viewer = Viewer.of_cube()
+  viewer.send([:move(0, screen / 2.0), :key_down(:backward), :tick(2s)])
+  expect viewer.has_eye_at(0.0, 0.0, 9.0474)
+}
+
 test "flying over empty space keeps a pivot that's behind the camera" {
   var viewer = Viewer.of_cube()
   viewer.camera.set_pivot(vec3(0.0, 0.0, 20.0))
