@@ -1,8 +1,18 @@
 import vectors { Vec3, vec2, vec3 }
 
 import ../camera { Projection }
-import ../controls { Drag, Event, Key }
+import ../controls { Drag, Event, FlightSpeed, Key }
 import ../helpers { Viewer, drawn_at, is_near, model, screen }
+
+// Where each key flies a camera that faces the front.
+const ways: List<(Key, Vec3<F64>)> = [
+  (:forward, vec3(0.0, 0.0, -1.0)),
+  (:backward, vec3(0.0, 0.0, 1.0)),
+  (:left, vec3(-1.0, 0.0, 0.0)),
+  (:right, vec3(1.0, 0.0, 0.0)),
+  (:up, vec3(0.0, 1.0, 0.0)),
+  (:down, vec3(0.0, -1.0, 0.0)),
+]
 
 // Faces the model's front, with the cursor over empty space.
 fn facing_front() -> Viewer {
@@ -13,15 +23,7 @@ fn facing_front() -> Viewer {
 }
 
 test "each key flies its own way, by a share of the distance" {
-  (key, direction) = each(
-    (Key.forward, vec3(0.0, 0.0, -1.0)),
-    (Key.backward, vec3(0.0, 0.0, 1.0)),
-    (Key.left, vec3(-1.0, 0.0, 0.0)),
-    (Key.right, vec3(1.0, 0.0, 0.0)),
-    (Key.up, vec3(0.0, 1.0, 0.0)),
-    (Key.down, vec3(0.0, -1.0, 0.0)),
-  )
-
+  (key, direction) = each(ways)
   var viewer = facing_front()
   viewer.send([:key_down(key), :key_down(key)])
   for (elapsed, share) in [(100ms, 0.1), (150ms, 0.15)] {
@@ -258,6 +260,48 @@ test "any other drag, and any pinch, keeps its pivot through a flight" (
   viewer.camera.set_pivot(vec3(1.0, 1.0, 1.0))
   viewer.send([:key_down(key), :tick(20ms)])
   expect viewer.camera.pivot() == vec3(1.0, 1.0, 1.0)
+}
+
+test "no tick covers more than half of the way to the surface ahead, until the last stride" (
+  speed: FlightSpeed,
+  keys: List<Key>,
+  ticks: List<u32>,
+) {
+  var viewer = Viewer.in_room()
+  viewer.controls.speeds.flight = speed
+  viewer.send(keys.map(key => Event.key_down(key)) + [:key_down(:forward), :key_up(:backward)])
+  stride = 0.01 * viewer.camera.scene_size()
+  for milliseconds in ticks {
+    gap = viewer.camera.ray(screen / 2.0).intersect_bounds(viewer.solids[0]) else return
+    eye = viewer.camera.eye()
+    viewer.send([:tick(Duration.from_ms(milliseconds))])
+    expect eye.z - viewer.camera.eye().z <= max(gap, stride) / 2.0 + 1e-9
+  }
+}
+
+test "a tick counts in full, except forward in perspective, where its time is limited" (
+  projection: Projection,
+  speed: FlightSpeed,
+  keys: Set<Key>,
+  milliseconds: u16,
+) {
+  var viewer = Viewer.of_cube()
+  viewer.camera.set_projection(projection)
+  viewer.controls.speeds.flight = speed
+  var expected = copy viewer.camera, direction = Vec3<F64>.zero()
+  for (key, way) in ways {
+    if keys.has(key) {
+      viewer.send([:key_down(key)])
+      direction += way
+    }
+  }
+
+  var seconds = F64(milliseconds) / 1000.0
+  if projection is :perspective and direction.z < 0.0 { seconds = min(seconds, 0.5 / speed.abs()) }
+  expected.fly(direction.normalize_or_zero() * speed * seconds)
+  viewer.send([:tick(Duration.from_ms(milliseconds))])
+  expect is_near(viewer.camera.eye(), expected.eye(), 1e-6)
+  expect viewer.camera.distance().is_near(expected.distance(), 1e-6)
 }
 
 test "time can't run backward" {
