@@ -63,6 +63,10 @@ pub data Speeds {
   flight: FlightSpeed = 1.0,
 }
 
+// The share of the distance to the pivot that one tick may cover, flying forward in perspective. A
+// tick keeps the speed that it began with, so a late one would otherwise go through the surface.
+const longest_approach = 0.5
+
 // A question for the caller: how deep is the surface at this pixel, which is along this ray?
 pub data Probe { pixel: Vec2<F64>, ray: Ray }
 
@@ -231,7 +235,9 @@ fn Controls.fly(self, edit camera: Camera, elapsed: Duration, depth_at: fn(Probe
     if depth_under(camera, cursor, depth_at) is some(depth) { camera.grab(cursor, depth) }
   }
 
-  camera.fly(heading * (@speeds.flight * elapsed.float_seconds()))
+  share = @speeds.flight * elapsed.float_seconds()
+  is_approaching = heading.z < 0.0 and camera.projection() is :perspective
+  camera.fly(heading * if is_approaching { min(share, longest_approach) } else { share })
 }
 
 // Returns the direction of flight in the camera's coordinates, or none if the keys cancel out.

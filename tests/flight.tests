@@ -38,8 +38,9 @@ test "each key flies its own way, by a share of the distance" {
 test "two keys are no faster than one" {
   var viewer = facing_front()
   before = viewer.camera
-  viewer.send([:key_down(:forward), :key_down(:left), :tick(1s)])
-  expect (viewer.camera.eye() - before.eye()).length().is_near(before.distance(), 1e-9)
+  (key, elapsed, share) = each((Key.forward, 500ms, 0.5), (Key.backward, 1s, 1.0))
+  viewer.send([:key_down(key), :key_down(:left), :tick(elapsed)])
+  expect (viewer.camera.eye() - before.eye()).length().is_near(before.distance() * share, 1e-9)
 }
 
 test "flight stops when the key is let go or opposed" {
