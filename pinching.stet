@@ -59,8 +59,11 @@ internal fn Camera.follow_pinch(
       nearest = first.margin_at(ray.at(pinch.depth))
       var advance = pinch.depth - zoomed(pinch.depth, factor, nearest, @farthest())
       if surface is some(depth) {
-        advance =
-          min(advance, pinch.advance_toward(checked_depth(depth), spread, nearest, @farthest()))
+        // The eye may pass this surface far to the side of the held point, where rounding is
+        // coarser.
+        margin = max(nearest, first.margin_at(pinch.start.position + from - sideways * before))
+        allowed = pinch.advance_toward(checked_depth(depth), spread, margin, @farthest())
+        advance = min(advance, allowed)
       }
 
       // A zoom that was slowed only catches up while the fingers open.

@@ -1,7 +1,7 @@
 // Rules that the proofs stop short of, tried on cameras of every scale, setting and direction.
 
 import json
-import orbit { Camera, DepthRange, Projection, Settings, Style, View }
+import orbit { Camera, Controls, DepthRange, Projection, Settings, Style, View }
 import vectors { vec2, vec3 }
 
 import ../helpers { AnyBox, Number, screen }
@@ -38,6 +38,42 @@ test "a zoom over empty space keeps the pivot, and stops short of its depth" (
     camera.zoom(cursor, none, factor.value().abs())
     expect camera.pivot() == pivot
     expect -camera.view_matrix().transform_point(pivot).z >= 0.99 * camera.clearance()
+  }
+}
+
+test "a pinch stops short of its point and of a nearer surface, out to the farthest pixels" (
+  start: AnyCamera,
+  share: u8,
+  columns: [Number],
+) {
+  var camera = start.in_projection(:perspective), controls = Controls.new()
+  (first_eye, pivot, back) = (camera.eye(), camera.pivot(), camera.axes().z)
+  wall = camera.ray(cursor).at(camera.distance() * (F64(share) + 1.0) / 256.0)
+  finger = cursor + vec2(1.0, 0.0)
+  var unpinched = copy camera
+  controls.handle(edit camera, :press(1, cursor, :orbit), _ => none)
+  controls.handle(edit camera, :press(2, finger, :orbit), _ => none)
+  controls.handle(edit camera, :move(2, finger), _ => none)
+  for column in columns {
+    pixel = vec2(min(finger.x + column.value().abs(), 1e9), finger.y)
+    before = camera.eye()
+    controls.handle(
+      edit camera,
+      :move(2, pixel),
+      probe => max((probe.ray.origin - wall).dot(back), 0.0),
+    ) catch :out_of_range {
+      // A pan that far would be refused too.
+      expect unpinched.pan((pixel - finger) / 2.0) fails :out_of_range
+      return
+    }
+
+    expect camera.pivot() == pivot and (camera.eye() - pivot).dot(back) >= 0.99 * camera.clearance()
+
+    // The eye is outside the zoom's limit, or else has only slid, which rounds as any pan does.
+    coordinate = camera.eye().max_abs_component()
+    rounding = 1e-14 * max(coordinate, max(before.length(), first_eye.length()))
+    expect (camera.eye() - wall).dot(back) >= 0.99 * max(camera.clearance(), 1e-9 * coordinate)
+      or (before - camera.eye()).dot(back) <= rounding
   }
 }
 

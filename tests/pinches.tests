@@ -75,6 +75,15 @@ test "fingers that meet and part only pan" {
   expect viewer.draws(beside, (thumb + finger) / 2.0 + vec2(10.0, 0.0))
 }
 
+test "a pinch can slide from one end of the pixels' range to the other" {
+  var viewer = pinching(each(Style.all))
+  viewer.send([:press(1, vec2(-1e9, 0.0), :orbit), :press(2, vec2(-1e9, 100.0), :orbit)])
+  var panned = copy viewer.camera
+  for _ in 0..2 { panned.pan(vec2(1e9, 0.0)) }
+  viewer.send([:move(1, vec2(1e9, 0.0)), :move(2, vec2(1e9, 100.0))])
+  expect is_near(viewer.camera.eye(), panned.eye(), 1e-6)
+}
+
 test "a third finger waits its turn, and lifting a finger causes no jump" {
   var viewer = pinching(:turntable)
   before = viewer.camera

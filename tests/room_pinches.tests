@@ -67,8 +67,16 @@ test "a wall that the pinch backed through doesn't hide a surface that should sl
 
 test "a zoom that stopped short of the panel is undone by the spread" {
   var viewer = slid_past_panel()
-  viewer.send([move(2, 1e9)])
+  viewer.send([move(2, 1e7)])
   expect viewer.camera.eye().z.is_near(viewer.camera.clearance(), 1e-6)
+  viewer.send([move(2, 650.0)])
+  expect viewer.has_eye_at(-2.4853, 1.5, 4.0)
+}
+
+test "a slide to far away stops a zoom where rounding can't take it through the panel" {
+  var viewer = slid_past_panel()
+  viewer.send([move(2, 1e9)])
+  expect viewer.camera.eye().z >= -1e-9 * viewer.camera.eye().x > viewer.camera.clearance()
   viewer.send([move(2, 650.0)])
   expect viewer.has_eye_at(-2.4853, 1.5, 4.0)
 }
