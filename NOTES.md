@@ -1,39 +1,29 @@
 # Notes
 
-## Open questions
-1. Should a look's slip be limited too? More than 75 degrees to the side of the line of sight, which
-   takes a very wide picture or a drag far outside it, the rule for a slip can itself tilt a turntable
-   more than four times as far as the pointer moved. With a field of view of 170 at 800 by 600, a look
-   from (0, 295) to (0, 305) is 1.4 degrees, and tilts by 21.6. That even leaves the point under the
-   pointer, which is at odds with rule 17. The ticket keeps the rule for a slip, so today it stands.
-2. Should a pinch that was slowed catch up at once? Open it to four times its spread over a panel, and
-   slide off the panel's edge. The ticket has the held point's size follow the spread, so today the
-   eye jumps forward to make up what the panel held back. It passes through nothing under the middle.
-
 ## Rules that must always hold
 1. Choosing a new pivot never shifts the picture.
-2. A turntable never flips over a pole.
+2. A turntable stays level and upright, and never flips over a pole. That includes all of a glide
+   between turntables.
 3. Zooming slows near a surface, and stops short of it.
 4. Framing a box leaves all eight of its corners visible.
-5. Recalling a saved view restores it exactly.
-6. Switching between perspective and parallel doesn't change the subject's apparent size. The
-   subject is the pivot. README.md gives the limit, for a pivot that can't be drawn.
+5. Recalling a saved view restores it exactly, and a glide that isn't stopped ends on exactly the
+   view that its jump would have given.
+6. Switching between perspective and parallel keeps the apparent size of the pivot, if it can be
+   drawn. Switching to parallel and straight back leaves the picture as it was, but for rounding,
+   wherever the pivot is.
 7. Bad input never spoils the camera: it's refused, and nothing changes.
-8. Flying over empty space never moves the pivot.
-9. Switching to parallel and straight back leaves the picture as it was, but for rounding, wherever
-   the pivot is.
-10. A glide that isn't stopped ends on exactly the view that the jump would have given.
-11. A glide between turntables stays level and upright all the way, and never goes over a pole.
+8. Flying and looking around only move the pivot by choosing a surface, at a tick of flight or at a
+   look's press. Over empty space they never move it, and a look's moves never do.
+9. A look never changes the style or the projection, and in perspective it never moves the eye at
+   all.
+10. A turntable's look never holds a point by turning more than four times as far as the pointer
+    did. A slip isn't limited, and is a slip even if it leaves the point under the pointer.
+11. With the fingers back at their first spread, a pinch has left the eye where a pan would have,
+    but for rounding, whichever finger reported first. In the free style, this is for fingers that
+    end at their first angle too.
 12. If both ends of a glide face the same way in the same projection, and the viewport and scene
     don't change, any point within the picture's edges at both ends stays within them all the way,
     but for rounding. Facing the same way includes which way is up in the picture.
-13. In perspective, looking around never moves the eye at all.
-14. A look's moves never change the pivot, the style or the projection.
-15. With the fingers back at their first spread, a pinch has left the eye where a pan would have,
-    but for rounding, whichever finger reported first. In the free style, this is for fingers that
-    end at their first angle too.
-16. Looking around over empty space never moves the pivot, presses included.
-17. A turntable's look never holds a point by turning more than four times as far as the pointer did.
 
 ## Other rules
 - Pressing or zooming with the pointer over a surface makes that point the pivot. Over empty space
@@ -77,7 +67,7 @@
 - That surface's distance is divided by the change of spread in the move. It's never left farther
   than if it had been under the middle since the first spread.
 - Closing the fingers never zooms in, and opening them never zooms out. So a zoom that was slowed
-  catches up with the spread at the first opening move that has nothing nearer under it.
+  catches up with the spread all at once, at the first opening move that has nothing nearer under it.
 - Fingers less than a pixel apart are on the same pixel. A move to or from there only pans, by what's
   under their middle.
 - A resize, or a second press of one of its fingers, starts a pinch afresh. A new scene or a third
