@@ -1,4 +1,4 @@
-import vectors { Vec2, vec2 }
+import vectors { Vec2, vec2, vec3 }
 
 import ../camera { Projection }
 import ../controls { Event }
@@ -115,4 +115,15 @@ test "a trackpad's pinch stops short of the surface" {
   viewer.send([:magnify(finger, 1e30)])
   expect viewer.draws(point, finger) and not model.contains_point(viewer.camera.eye())
   expect viewer.camera.distance().is_near(viewer.camera.clearance(), 1e-12)
+}
+
+test "a pinch over empty space replaces a pivot behind the camera, even if pressed for a look" {
+  var viewer = Viewer.of_cube()
+  viewer.camera.set_pivot(vec3(0.0, 0.0, 6.0))
+  viewer.send([:press(1, vec2(50.0, 100.0), :look), :press(2, vec2(150.0, 100.0), :look)])
+  expect viewer.camera.pivot() == vec3(0.0, 0.0, 6.0)
+
+  viewer.send([:move(2, vec2(250.0, 100.0))])
+  expect is_near(viewer.camera.pivot(), vec3(-0.96, 0.64, 1.3649), 1e-4)
+  expect viewer.has_eye_at(-0.56, 0.32, 2.5237)
 }

@@ -91,12 +91,25 @@ test "a slowed zoom catches up when the fingers open with nothing nearer under t
   expect viewer.camera.eye().z.is_near(-5.0 + 9.0 / 4.0, 1e-9)
 }
 
-// The fingers have closed to 550 and 640. The left one is over empty space, so a new press of it
-// doesn't move the pivot.
+test "a third finger's release leaves a pinch its hold, and a new press of its own doesn't" {
+  var held = slid_past_panel(), restarted = copy held
+  held.send([:press(3, vec2(5.0, 5.0), :orbit), :release(3), move(2, 670.0)])
+  expect held.has_eye_at(-2.4162, 1.5, 3.3333) and is_near(held.camera.pivot(), on_wall)
+
+  restarted.send([:release(2), :press(2, vec2(650.0, 300.0), :orbit), move(2, 670.0)])
+  expect restarted.has_eye_at(-2.3472, 1.5, 3.3333)
+  expect is_near(restarted.camera.pivot(), vec3(-1.3807, 1.5, 0.0), 5e-5)
+}
+
+// The fingers have closed to 550 and 640. Their middle is over the panel, so a pinch that started
+// afresh would hold that. The left one is over empty space, so a new press of it moves no pivot.
 fn closing_over_panel() -> Viewer {
   var viewer = slid_past_panel()
-  viewer.solids = [Bounds { ..panel, low: vec3(-1.3, 0.0, -0.1) }]
+  narrow_panel = Bounds { ..panel, low: vec3(-1.5, 0.0, -0.1) }
+  viewer.solids = [narrow_panel]
   viewer.send([move(2, 640.0)])
+  expect viewer.camera.ray(vec2(595.0, 300.0)).intersect_bounds(narrow_panel) is not none
+  expect viewer.camera.ray(vec2(550.0, 300.0)).intersect_bounds(narrow_panel) is none
   viewer
 }
 
