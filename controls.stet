@@ -146,9 +146,10 @@ fn Controls.apply(edit self, edit camera: Camera, event: Event, depth_at: fn(Pro
       camera.stop_glide()
       @release(pointer)
       if @contacts.is_empty() {
-        // Grabbing empty space moves a pivot that's behind the camera, where a look may leave it.
-        depth = depth_under(camera, start, depth_at)
-        if depth is not none or drag != :look { camera.grab(start, depth) }
+        match drag {
+          :orbit | :pan | :zoom => camera.grab(start, depth_under(camera, start, depth_at))
+          :look => grab_if_on_surface(edit camera, start, depth_at)
+        }
       }
 
       @contacts.push(Contact { pointer, drag, start, pixel: start })
@@ -227,12 +228,11 @@ fn Controls.drag(
 fn Controls.fly(self, edit camera: Camera, elapsed: Duration, depth_at: fn(Probe) -> F64?) {
   heading = @heading() else return
 
-  // A pinch or a drag keeps the pivot that it began with, except a look, which doesn't move about
-  // it. Empty space isn't grabbed, since that would move a pivot that's behind the camera.
+  // A pinch or a drag keeps the pivot that it began with, except a look, which doesn't use it.
   cursor = @cursor else { camera.viewport / 2.0 }
   is_in_picture = 0.0 <= cursor.x < camera.viewport.x and 0.0 <= cursor.y < camera.viewport.y
   if (@contacts.is_empty() or @is_looking()) and is_in_picture {
-    if depth_under(camera, cursor, depth_at) is some(depth) { camera.grab(cursor, depth) }
+    grab_if_on_surface(edit camera, cursor, depth_at)
   }
 
   share = @speeds.flight * elapsed.float_seconds()
@@ -291,6 +291,12 @@ fn Controls.move_finger(
 
   camera.twist(middle, space.signed_angle_between(before, after).to_degrees())
   camera.follow_pinch(edit pinch, (still + to) / 2.0, after.length(), surface)
+}
+
+// Chooses the pivot for a look or a flight. Both leave the model behind the camera as a matter of
+// course, so over empty space they keep its pivot, which `grab` would replace.
+fn grab_if_on_surface(edit camera: Camera, pixel: Vec2<F64>, depth_at: fn(Probe) -> F64?) {
+  if depth_under(camera, pixel, depth_at) is some(depth) { camera.grab(pixel, depth) }
 }
 
 fn zoom_at(edit camera: Camera, pixel: Vec2<F64>, factor: F64, depth_at: fn(Probe) -> F64?) {

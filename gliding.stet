@@ -113,7 +113,7 @@ fn Camera.aim(self) -> Aim {
   distance = @distance()
   depth = match @view.lens {
     :perspective => distance
-    :parallel(_) => (@view.position - @view.pivot).dot(@axes().z)
+    :parallel(_) => @signed_pivot_depth()
   }
 
   Aim { focus: @straight_ahead(depth), distance }

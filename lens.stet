@@ -44,14 +44,13 @@ pub fn Camera.set_projection(edit self, projection: Projection) fails Problem {
       proof if is_switched and not is_pivot_replaced { subject_is_kept(old self, self) }
     }
     (:parallel(distance), :perspective) => {
-      back = @axes().z
-      depth = (@view.position - @view.pivot).dot(back)
+      depth = @signed_pivot_depth()
 
       // The depth of a pivot that was put straight ahead is off by its rounding. For one that's
       // far away, making up that difference would be a jump.
       is_in_place = depth == distance or @view.pivot == @straight_ahead(distance)
       if not is_in_place {
-        @view.position = checked_point(@view.position + back * (distance - depth))
+        @view.position = checked_point(@view.position + @axes().z * (distance - depth))
       }
 
       @view.lens = :perspective

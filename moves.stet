@@ -46,9 +46,12 @@ pub fn Camera.distance(self) -> F64 {
 
 // Returns none if the pivot is behind the camera, or too near to be drawn.
 fn Camera.pivot_depth(self) -> F64? {
-  depth = (@view.position - @view.pivot).dot(@axes().z)
+  depth = @signed_pivot_depth()
   if depth >= @clearance() / 2.0 { depth } else { none }
 }
+
+// Returns how far the pivot is ahead of the view's position, which is negative if it's behind.
+fn Camera.signed_pivot_depth(self) -> F64 { (@view.position - @view.pivot).dot(@axes().z) }
 
 // Turns the model about the pivot, so that its near side goes `right` and `down` by so many
 // degrees. The pivot stays at the same place in the picture.
@@ -68,7 +71,7 @@ pub fn Camera.twist(edit self, pixel: Vec2<F64>, clockwise: F64) fails Problem {
     identical(self, Camera { ..old self, glide: @glide })
   }
 
-  sideways = @across_picture(checked_pixel(pixel) - @viewport / 2.0) * @distance()
+  sideways = @offset_of(checked_pixel(pixel)) * @distance()
   orientation = @view.orientation.twisted(checked_angle(clockwise))
   if @style() is :free { @swing(@view.position + sideways, orientation) }
   @stop_glide()

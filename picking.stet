@@ -6,7 +6,7 @@ part of camera
 // Returns the ray of all that's drawn at `pixel`. Its direction is scaled so that the distance
 // along it is the depth, so `ray.at(depth)` is the point at that depth.
 pub fn Camera.ray(self, pixel: Vec2<F64>) -> Ray fails Problem {
-  sideways = @across_picture(checked_pixel(pixel) - @viewport / 2.0)
+  sideways = @offset_of(checked_pixel(pixel))
   ray = match @view.lens {
     :perspective => Ray.new(@eye(), sideways - @axes().z)
     :parallel(distance) => Ray.new(@eye() + sideways * distance, -@axes().z)
@@ -48,6 +48,11 @@ fn Camera.direction_of(self, pixel: Pixel) -> Vec3<F64> {
 
 // Returns the size of a pixel at a depth of 1.
 fn Camera.pixel_slope(self) -> F64 { 2.0 * @slopes().y / @viewport.y }
+
+// Returns the step in the world from the picture's center to `pixel`, at a depth of 1.
+fn Camera.offset_of(self, pixel: Vec2<F64>) -> Vec3<F64> {
+  @across_picture(pixel - @viewport / 2.0)
+}
 
 // Converts a step on the screen to a step in the world, at a depth of 1.
 fn Camera.across_picture(self, pixels: Vec2<F64>) -> Vec3<F64> {

@@ -52,8 +52,8 @@ internal fn Camera.follow_pinch(
   factor = checked_factor(spread / pinch.first_spread)
 
   // These go across the picture to the held point, from where the camera began and where it ends.
-  from = first.across_picture(pinch.pixel - @viewport / 2.0) * before
-  sideways = @across_picture(middle - @viewport / 2.0)
+  from = first.offset_of(pinch.pixel) * before
+  sideways = @offset_of(middle)
   match @view.lens {
     :perspective => {
       nearest = first.margin_at(ray.at(pinch.depth))

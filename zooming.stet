@@ -50,7 +50,7 @@ pub fn Camera.zoom(edit self, pixel: Vec2<F64>, depth: F64?, factor: F64) fails 
       // This picture is drawn at any scale, so it needs no head start from inside the margin.
       nearest = min(before, @margin_at(ray.origin))
       after = zoomed(before, checked_factor(factor), nearest, @farthest())
-      sideways = @across_picture(pixel - @viewport / 2.0)
+      sideways = @offset_of(pixel)
       next.view.position = checked_point(@view.position + sideways * (before - after))
       next.view.lens = :parallel(checked_distance(after))
       proof scale_is_chosen(self, ray.origin, before, factor)
