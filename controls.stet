@@ -279,11 +279,11 @@ fn Controls.move_finger(
   edit pinch = @pinch else panic("the pinch has begun")
   var surface: F64? = none
   if not is_first_move
-      and after.length() > pinch.first_spread
+      and after.length() > pinch.first_spread()
       and camera.projection() is :perspective {
     // A zoom out is undone before asking, since a wall that it backed through would hide the rest.
-    if before.length() < pinch.first_spread {
-      camera.follow_pinch(edit pinch, middle, pinch.first_spread, none)
+    if before.length() < pinch.first_spread() {
+      camera.follow_pinch(edit pinch, middle, pinch.first_spread(), none)
     }
 
     surface = depth_under(camera, middle, depth_at)

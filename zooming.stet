@@ -39,7 +39,7 @@ pub fn Camera.zoom(edit self, pixel: Vec2<F64>, depth: F64?, factor: F64) fails 
   match @view.lens {
     :perspective => {
       before = depth else next.distance()
-      after = zoomed(before, checked_factor(factor), @margin_at(ray.at(before)), @farthest())
+      after = @zoom_limits(ray, before).zoom(before, checked_factor(factor))
       next.view.position = checked_point(@view.position + ray.direction * (before - after))
       proof if depth is not none and @has_true_angles() {
         prove identical(next.pivot(), ray.at(before))
@@ -47,9 +47,7 @@ pub fn Camera.zoom(edit self, pixel: Vec2<F64>, depth: F64?, factor: F64) fails 
       }
     }
     :parallel(before) => {
-      // This picture is drawn at any scale, so it needs no head start from inside the margin.
-      nearest = min(before, @margin_at(ray.origin))
-      after = zoomed(before, checked_factor(factor), nearest, @farthest())
+      after = @zoom_limits(ray, before).zoom(before, checked_factor(factor))
       sideways = @offset_of(pixel)
       next.view.position = checked_point(@view.position + sideways * (before - after))
       next.view.lens = :parallel(checked_distance(after))
@@ -59,6 +57,24 @@ pub fn Camera.zoom(edit self, pixel: Vec2<F64>, depth: F64?, factor: F64) fails 
 
   self = next
   @stop_glide()
+}
+
+// How near a zoom may come to its subject, and how far it may back away.
+type ZoomLimits { nearest: F64, farthest: F64 }
+
+// Returns the limits of a zoom or a pinch along `ray`, which starts from `distance`.
+fn Camera.zoom_limits(self, ray: Ray, distance: F64) -> ZoomLimits {
+  nearest = match @view.lens {
+    :perspective => @margin_at(ray.at(distance))
+    // This picture is drawn at any scale, so it needs no head start from inside the margin.
+    :parallel(_) => min(distance, @margin_at(ray.origin))
+  }
+
+  ZoomLimits { nearest, farthest: @farthest() }
+}
+
+fn ZoomLimits.zoom(self, distance: F64, factor: Factor) -> F64 {
+  zoomed(distance, factor, @nearest, @farthest)
 }
 
 // Returns the clearance, or more if rounding would swallow that on a move to `point`.
