@@ -1,6 +1,8 @@
 // Turns input events into moves of a camera. The camera can be framed or recalled in the middle of
 // a gesture: a drag remembers nothing about the world, and a pinch starts afresh.
 
+part fingers
+
 import vectors { Vec2, Vec3, vec3 }
 import extra/space
 import extra/space/shapes { Ray }
@@ -247,50 +249,6 @@ fn Controls.heading(self) -> Vec3<F64>? {
 
 fn Controls.axis(self, plus: Key, minus: Key) -> F64 {
   if @keys.has(plus) == @keys.has(minus) { 0.0 } else if @keys.has(plus) { 1.0 } else { -1.0 }
-}
-
-// Follows one finger of a pinch, while the other is `still`.
-fn Controls.move_finger(
-  edit self,
-  edit camera: Camera,
-  still: Pixel,
-  from: Pixel,
-  to: Pixel,
-  depth_at: fn(Probe) -> F64?,
-) {
-  middle = (still + from) / 2.0
-  (before, after) = (from - still, to - still)
-
-  // Fingers on the same pixel have no spread or direction to compare.
-  if min(before.length(), after.length()) < 1.0 {
-    camera.grab(middle, depth_under(camera, middle, depth_at))
-    camera.pan((to - from) / 2.0)
-    @pinch = none
-    return
-  }
-
-  is_first_move = not (@pinch is some(last) and camera.is_held_by(last))
-  if is_first_move {
-    depth = depth_under(camera, middle, depth_at)
-    camera.grab(middle, depth)
-    @pinch = camera.pinch_at(middle, depth, before.length())
-  }
-
-  edit pinch = @pinch else panic("the pinch has begun")
-  var surface: F64? = none
-  if not is_first_move
-      and after.length() > pinch.first_spread()
-      and camera.projection() is :perspective {
-    // A zoom out is undone before asking, since a wall that it backed through would hide the rest.
-    if before.length() < pinch.first_spread() {
-      camera.follow_pinch(edit pinch, middle, pinch.first_spread(), none)
-    }
-
-    surface = depth_under(camera, middle, depth_at)
-  }
-
-  camera.twist(middle, space.signed_angle_between(before, after).to_degrees())
-  camera.follow_pinch(edit pinch, (still + to) / 2.0, after.length(), surface)
 }
 
 // Chooses the pivot for a look or a flight. Both leave the model behind the camera as a matter of

@@ -52,6 +52,12 @@ internal fn Camera.follow_pinch(
   @stop_glide()
 }
 
+// If the fingers have closed, this puts the camera where it would be at their first spread.
+internal fn Camera.undo_zoom_out(edit self, edit pinch: Pinch, middle: Vec2<F64>) fails Problem {
+  if pinch.spread < pinch.hold.spread { @follow_pinch(edit pinch, middle, pinch.hold.spread, none) }
+  @stop_glide()
+}
+
 fn Camera.follow_in_perspective(
   edit self,
   edit pinch: Pinch,
