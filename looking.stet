@@ -11,36 +11,53 @@ pub data Turn { yaw: Angle, pitch: Angle }
 
 // A turn may end exactly on a limit, as a spin at a pole does. This allows for rounding, which a
 // square root can raise to 1e-7 radians.
-const quarter_turn = 90.0 + 1e-5
+const angle_tolerance = 1e-5
 
-// How many times as far as the pointer a camera may turn to hold a point. Near a pole, it would
-// otherwise spin the picture around for a move of one pixel.
+// The tilt at which a turntable looks straight down or up.
+const pole_tilt = 90.0
+
+// A turn around a pole that changes the heading by more than this turns the picture over.
+const greatest_spin = 90.0
+
+// How many times as far as the pointer a camera may turn to hold a point.
 const greatest_gain = 4.0
 
-// Returns the turn after which what's in the direction `from` is in the direction `to`. If there's
-// none within the limit, it returns one that lets the point slip, and the caller stops it at a
-// pole.
+// Returns the turn after which what's in the direction `from` is in the direction `to`, or else one
+// that lets it slip. A slip isn't limited, so the caller stops it at a pole.
 pub fn turn_to_follow(pitch: Pitch, from: Vec3<F64>, to: Vec3<F64>) -> Turn {
-  limit = greatest_gain * space.angle_between(from, to).to_degrees()
-  if holding_turn(pitch, from, to) is some(turn) and turn.degrees() <= limit { return turn }
-  slipping_turn(from, to)
+  holding_turn(pitch, from, to) else slipping_turn(from, to)
 }
 
-// Returns the smallest turn that holds the point. A flip doesn't count.
+// Returns the smallest turn that holds the point, or none in the three cases where it slips.
 fn holding_turn(pitch: Pitch, from: Vec3<F64>, to: Vec3<F64>) -> Turn? {
+  // 1. No turn would hold it, or none that stops at a pole.
   (direct, around) = try exact_turns(pitch, from, to)
-  if direct.stays_upright(pitch) {
-    return if around.stays_upright(pitch) and around.degrees() < direct.degrees() {
-      around
-    } else {
-      direct
-    }
-  }
+  turn = try smaller_upright_turn(pitch, direct, around)
 
-  // Going around the pole is a flip, unless the pointer itself went around, and not over the top.
+  // 2. Only the turn around the pole would, and that's a flip.
+  if not direct.stays_upright(pitch) and around.is_flip(pitch, from, to) { return none }
+
+  // 3. The turn is out of proportion. Near a pole, a move of one pixel could spin the picture
+  // around. If the other turn is upright too, it's no smaller, so it needn't be tried.
+  limit = greatest_gain * space.angle_between(from, to).to_degrees()
+  if turn.degrees() > limit { return none }
+  turn
+}
+
+// Returns none if both would tilt past a pole. A tie goes to `direct`.
+fn smaller_upright_turn(pitch: Pitch, direct: Turn, around: Turn) -> Turn? {
+  match (direct.stays_upright(pitch), around.stays_upright(pitch)) {
+    (true, true) => if around.degrees() < direct.degrees() { around } else { direct }
+    (true, false) => direct
+    (false, true) => around
+    (false, false) => none
+  }
+}
+
+// A turn around the pole is a flip, unless the pointer itself went around, and not over the top.
+fn Turn.is_flip(self, pitch: Pitch, from: Vec3<F64>, to: Vec3<F64>) -> Bool {
   has_crossed = is_beyond_pole(untilted(from, pitch)) != is_beyond_pole(untilted(to, pitch))
-  is_flip = not has_crossed or around.yaw.abs() > quarter_turn
-  if around.stays_upright(pitch) and not is_flip { around } else { none }
+  not has_crossed or @yaw.abs() > greatest_spin + angle_tolerance
 }
 
 // Returns the turn that keeps the point on its own side of the pole, and the one that takes it
@@ -84,7 +101,9 @@ fn Turn.new(yaw: F64, pitch: F64) -> Turn {
   }
 }
 
-fn Turn.stays_upright(self, start: Pitch) -> Bool { (start + @pitch).abs() <= quarter_turn }
+fn Turn.stays_upright(self, start: Pitch) -> Bool {
+  (start + @pitch).abs() <= pole_tilt + angle_tolerance
+}
 
 // Returns the angle of the single rotation that makes this turn.
 fn Turn.degrees(self) -> F64 {

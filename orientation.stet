@@ -4,7 +4,7 @@
 import vectors { Vec3, vec3 }
 import extra/space { Mat3, Quat }
 
-import ./looking { turn_to_follow }
+import ./looking { Turn, turn_to_follow }
 
 // The axis of the world that points at the sky.
 pub type Up = y | z
@@ -109,7 +109,7 @@ pub fn Orientation.turned(self, right: Angle, down: Angle) -> Orientation {
   }
 
   match self {
-    :turntable(yaw, pitch) => :turntable(wrapped(yaw - right), (pitch + down).clamp(-90.0, 90.0))
+    :turntable(yaw, pitch) => turntable_after(yaw, pitch, Turn { yaw: -right, pitch: down })
     :free(rotation) => :free(spun(rotation, vec3(-down, -right, 0.0)))
   }
 }
@@ -129,10 +129,7 @@ pub fn Orientation.looked(self, from: Vec3<F64>, to: Vec3<F64>) -> Orientation {
   // Otherwise rounding would turn the camera while the pointer is still.
   if from == to { return self }
   match self {
-    :turntable(_, pitch) => {
-      turn = turn_to_follow(pitch, from, to)
-      @turned(-turn.yaw, turn.pitch)
-    }
+    :turntable(yaw, pitch) => turntable_after(yaw, pitch, turn_to_follow(pitch, from, to))
     :free(rotation) => {
       turn = Quat.rotation_between(to, from) else panic("neither direction is 0")
       :free(normalized(rotation.times(turn)))
@@ -176,6 +173,13 @@ pub spec fn Orientation.is_tilted_between(self, a: Orientation, b: Orientation) 
   } else {
     true
   }
+}
+
+// Orbits and looks both turn a turntable by this, so both stop at a pole.
+fn turntable_after(yaw: Yaw, pitch: Pitch, turn: Turn) -> Orientation {
+  claim result is :turntable(_, after) and after == max(-90.0, min(pitch + turn.pitch, 90.0))
+
+  :turntable(wrapped(yaw + turn.yaw), (pitch + turn.pitch).clamp(-90.0, 90.0))
 }
 
 // A half turn is counterclockwise, even if rounding has left the headings not quite opposite.
