@@ -100,13 +100,6 @@ pub type Camera {
     if succeeds { not @is_gliding() }
   }
 
-// Whether the cameras agree on all that a View leaves out.
-spec fn Camera.has_surroundings_of(self, other: Camera) -> Bool {
-  identical(@viewport, other.viewport)
-    and identical(@scene, other.scene)
-    and identical(@settings, other.settings)
-}
-
 // Makes a turntable camera that frames `scene` from the isometric side. `viewport` is a width and
 // a height in pixels, and `scene` is a box around all that will be drawn.
 pub fn Camera.new(

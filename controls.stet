@@ -40,15 +40,6 @@ fn Event.pixel(self) -> Vec2<F64>? {
   }
 }
 
-spec fn Event.has_nan(self) -> Bool {
-  match self {
-    :press(_, pixel, _) | :move(_, pixel) => pixel.x.is_nan() or pixel.y.is_nan()
-    :wheel(pixel, amount) | :magnify(pixel, amount) =>
-      pixel.x.is_nan() or pixel.y.is_nan() or amount.is_nan()
-    :release(_) | :key_down(_) | :key_up(_) | :tick(_) | :cancel => false
-  }
-}
-
 pub type FlightSpeed = F64 where 0.0 <= it <= 1000.0
 pub type OrbitSpeed = F64 where -3600.0 <= it <= 3600.0
 pub type ZoomSpeed = F64 where 0.001 <= it <= 1000.0
@@ -99,8 +90,6 @@ pub fn Controls.is_flying(self) -> Bool { @heading() is not none }
 
 // Whether just one pointer is pressed, and that for a look.
 internal fn Controls.is_looking(self) -> Bool { @contacts.size == 1 and @contacts[0].drag == :look }
-
-internal spec fn Controls.has_no_pointers(self) -> Bool { @contacts.is_empty() }
 
 // Starts a glide from where the camera is, and lets go of all pointers and keys. Ticks then move
 // the camera until it arrives, or until the user or the app moves it some other way.
@@ -264,3 +253,16 @@ fn zoom_at(edit camera: Camera, pixel: Vec2<F64>, factor: F64, depth_at: fn(Prob
 fn depth_under(camera: Camera, pixel: Vec2<F64>, depth_at: fn(Probe) -> F64?) -> F64? {
   depth_at(Probe { pixel, ray: camera.ray(pixel) })
 }
+
+// The rest are terms of the claims about events. Those about a camera are in terms.stet.
+
+spec fn Event.has_nan(self) -> Bool {
+  match self {
+    :press(_, pixel, _) | :move(_, pixel) => pixel.x.is_nan() or pixel.y.is_nan()
+    :wheel(pixel, amount) | :magnify(pixel, amount) =>
+      pixel.x.is_nan() or pixel.y.is_nan() or amount.is_nan()
+    :release(_) | :key_down(_) | :key_up(_) | :tick(_) | :cancel => false
+  }
+}
+
+internal spec fn Controls.has_no_pointers(self) -> Bool { @contacts.is_empty() }

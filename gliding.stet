@@ -137,44 +137,3 @@ fn Aim.out_toward(self, far: Aim, progress: F64) -> Aim {
   share = if growth == 0.0 { progress } else { (growth * progress).expm1() / growth.expm1() }
   Aim { focus: @focus.mix(far.focus, share), distance: @distance * (growth * progress).exp() }
 }
-
-// The rest are the terms of the claims about glides.
-
-internal spec fn Camera.is_on_way(self, start: View, goal: Goal, time_left: Duration) -> Bool {
-  @glide is some(glide)
-    and identical((glide.start, glide.goal), (start, goal))
-    and glide.duration - glide.elapsed == time_left
-}
-
-internal spec fn Camera.has_arrived(self, start: View, goal: Goal) -> Bool {
-  not @is_gliding() and @jumped(start, goal) returns end and identical(self, end)
-}
-
-// If both ends are turntables, the camera is one too, with a tilt that's between theirs. The axis
-// that it's measured from can only change on arrival.
-internal spec fn Camera.is_upright_for(self, start: View, goal: Goal) -> Bool {
-  end = match goal {
-    :view(view) => view.orientation
-    :box(_, some(side)) => Orientation.of_side(side, start.orientation.style(), start.up)
-    :box(_, none) => start.orientation
-  }
-
-  @view.orientation.is_tilted_between(start.orientation, end)
-    and (@view.up == start.up or not @is_gliding())
-}
-
-internal spec fn Camera.has_settings_of(self, other: Camera) -> Bool {
-  identical(@settings, other.settings)
-}
-
-// Whether this camera's glide is `time` further on than that of `before`.
-internal spec fn Camera.has_advanced(self, before: Camera, time: Duration) -> Bool {
-  Glide { start, goal, duration, elapsed, .. } = before.glide else return identical(self, before)
-  if before.is_upright_for(start, goal) and not @is_upright_for(start, goal) { return false }
-  time_left = duration - elapsed
-  if time >= time_left {
-    @has_arrived(start, goal)
-  } else {
-    @is_on_way(start, goal, time_left - time)
-  }
-}

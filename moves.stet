@@ -27,15 +27,6 @@ pub fn Camera.grab(edit self, pixel: Vec2<F64>, depth: F64?) fails Problem {
   @stop_glide()
 }
 
-// Whether a renderer is given the very same numbers by both cameras.
-internal spec fn Camera.has_picture_of(self, other: Camera) -> Bool {
-  identical(@view_matrix(), other.view_matrix())
-    and identical(@viewport, other.viewport)
-    and every range: DepthRange {
-      identical(@projection_matrix(range), other.projection_matrix(range))
-    }
-}
-
 // Returns the distance that movement is scaled to, which is the pivot's depth. For a pivot that's
 // behind the camera, it's how far away that is. For a parallel view, it's the depth at which a
 // perspective one would have the same scale.
@@ -126,12 +117,4 @@ pub fn Camera.look(edit self, from: Vec2<F64>, to: Vec2<F64>) fails Problem {
   }
 
   @stop_glide()
-}
-
-// Whether this camera has kept all that a look must leave alone.
-internal spec fn Camera.has_only_looked(self, before: Camera) -> Bool {
-  identical(@pivot(), before.pivot())
-    and @style() == before.style()
-    and @projection() == before.projection()
-    and (before.projection() == :parallel or identical(@eye(), before.eye()))
 }

@@ -165,16 +165,6 @@ pub fn Orientation.toward(self, goal: Orientation, progress: Progress, up: Up) -
   }
 }
 
-// If `a` and `b` are turntables, this is one too, and is no nearer to either pole than both of
-// them.
-pub spec fn Orientation.is_tilted_between(self, a: Orientation, b: Orientation) -> Bool {
-  if a is :turntable(_, first) and b is :turntable(_, last) {
-    self is :turntable(_, pitch) and (first <= pitch <= last or last <= pitch <= first)
-  } else {
-    true
-  }
-}
-
 // Orbits and looks both turn a turntable by this, so both stop at a pole.
 fn turntable_after(yaw: Yaw, pitch: Pitch, turn: Turn) -> Orientation {
   claim result is :turntable(_, after) and after == max(-90.0, min(pitch + turn.pitch, 90.0))
@@ -214,4 +204,16 @@ fn spun(rotation: Quat<F64>, degrees: Vec3<F64>) -> Rotation {
 fn normalized(rotation: Quat<F64>) -> Rotation {
   unit = rotation.normalize() else panic("a rotation's length is near 1")
   Rotation.of(unit) else panic("a normalized rotation is within a few roundings of length 1")
+}
+
+// This is a term of the claims about glides. The others are in terms.stet.
+
+// If `a` and `b` are turntables, this is one too, and is no nearer to either pole than both of
+// them.
+pub spec fn Orientation.is_tilted_between(self, a: Orientation, b: Orientation) -> Bool {
+  if a is :turntable(_, first) and b is :turntable(_, last) {
+    self is :turntable(_, pitch) and (first <= pitch <= last or last <= pitch <= first)
+  } else {
+    true
+  }
 }

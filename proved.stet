@@ -1,4 +1,5 @@
-// Rules that take several calls to state, or a particular closure. Nothing calls these functions.
+// Rules that take several calls to state, or a particular closure. These functions are only here
+// for their claims, and nothing outside this file calls them.
 
 import vectors { Vec2 }
 
@@ -87,6 +88,7 @@ pub fn switch_to_parallel_and_back(edit camera: Camera) {
 }
 
 // The tick that reaches or passes a glide's duration arrives, and no earlier one does.
+// `glide_and_jump` builds on this claim.
 pub fn tick_of_glide(edit controls: Controls, edit camera: Camera, elapsed: Duration, depth: F64?) {
   require camera.is_gliding()
 

@@ -1,6 +1,76 @@
-// The terms of the claims about what's drawn where. They read the matrices, as a renderer would.
+// The terms of the claims about a camera. A method has to be in its type's module, so the few about
+// events and orientations are at the ends of controls.stet and orientation.stet.
 
 part of camera
+
+// These say what a call leaves alone.
+
+// Whether the cameras agree on all that a View leaves out.
+spec fn Camera.has_surroundings_of(self, other: Camera) -> Bool {
+  identical(@viewport, other.viewport)
+    and identical(@scene, other.scene)
+    and identical(@settings, other.settings)
+}
+
+internal spec fn Camera.has_settings_of(self, other: Camera) -> Bool {
+  identical(@settings, other.settings)
+}
+
+// Whether a renderer is given the very same numbers by both cameras.
+internal spec fn Camera.has_picture_of(self, other: Camera) -> Bool {
+  identical(@view_matrix(), other.view_matrix())
+    and identical(@viewport, other.viewport)
+    and every range: DepthRange {
+      identical(@projection_matrix(range), other.projection_matrix(range))
+    }
+}
+
+// Whether this camera has kept all that a look must leave alone.
+internal spec fn Camera.has_only_looked(self, before: Camera) -> Bool {
+  identical(@pivot(), before.pivot())
+    and @style() == before.style()
+    and @projection() == before.projection()
+    and (before.projection() == :parallel or identical(@eye(), before.eye()))
+}
+
+// These say how far a glide has got.
+
+internal spec fn Camera.is_on_way(self, start: View, goal: Goal, time_left: Duration) -> Bool {
+  @glide is some(glide)
+    and identical((glide.start, glide.goal), (start, goal))
+    and glide.duration - glide.elapsed == time_left
+}
+
+internal spec fn Camera.has_arrived(self, start: View, goal: Goal) -> Bool {
+  not @is_gliding() and @jumped(start, goal) returns end and identical(self, end)
+}
+
+// If both ends are turntables, the camera is one too, with a tilt that's between theirs. The axis
+// that it's measured from can only change on arrival.
+internal spec fn Camera.is_upright_for(self, start: View, goal: Goal) -> Bool {
+  end = match goal {
+    :view(view) => view.orientation
+    :box(_, some(side)) => Orientation.of_side(side, start.orientation.style(), start.up)
+    :box(_, none) => start.orientation
+  }
+
+  @view.orientation.is_tilted_between(start.orientation, end)
+    and (@view.up == start.up or not @is_gliding())
+}
+
+// Whether this camera's glide is `time` further on than that of `before`.
+internal spec fn Camera.has_advanced(self, before: Camera, time: Duration) -> Bool {
+  Glide { start, goal, duration, elapsed, .. } = before.glide else return identical(self, before)
+  if before.is_upright_for(start, goal) and not @is_upright_for(start, goal) { return false }
+  time_left = duration - elapsed
+  if time >= time_left {
+    @has_arrived(start, goal)
+  } else {
+    @is_on_way(start, goal, time_left - time)
+  }
+}
+
+// The rest say what's drawn where. They read the matrices, as a renderer would.
 
 // Returns where the view matrix puts `point`. Its x is right, its y is up, and -z is its depth.
 spec fn Camera.seen(self, point: Vec3<F64>) -> Vec3<F64> {
