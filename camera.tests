@@ -1,6 +1,5 @@
 // These need a view's private fields.
 
-import ./controls { Controls }
 import ./helpers { AnyBox, Viewer }
 
 test "a glide between any views that could be stored works all the way, and arrives" (
@@ -11,7 +10,7 @@ test "a glide between any views that could be stored works all the way, and arri
 ) {
   to = View { ..other, up: from.up, field_of_view: from.field_of_view }
   sky = if from.up is :y { vec3(0.0, 1.0, 0.0) } else { vec3(0.0, 0.0, 1.0) }
-  var viewer = Viewer { camera: Camera.new(viewport, scene.bounds()), controls: Controls.new() }
+  var viewer = Viewer.of(Camera.new(viewport, scene.bounds()))
   viewer.camera.recall(from)
   viewer.glide(:view(to))
   for time in [1us, 1ms, 299ms, 200ms, 400ms, 99998us] {

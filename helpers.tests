@@ -2,6 +2,7 @@
 
 import vectors { Vec2, Vec3, vec2, vec3 }
 import extra/space { Bounds }
+import extra/space/shapes { Ray }
 
 import ./camera { Camera, Goal }
 import ./controls { Controls, Event }
@@ -42,14 +43,14 @@ pub fn shows(camera: Camera, box: Bounds<F64>) -> Bool {
 // An app that shows solid boxes. If it lists none, its whole scene is one.
 pub data Viewer { camera: Camera, controls: Controls, solids: List<Bounds<F64>> = [] }
 
-pub fn Viewer.new() -> Viewer {
-  Viewer { camera: Camera.new(screen, model), controls: Controls.new() }
-}
+pub fn Viewer.of(camera: Camera) -> Viewer { Viewer { camera, controls: Controls.new() } }
+
+pub fn Viewer.new() -> Viewer { Viewer.of(Camera.new(screen, model)) }
 
 // Frames a cube from the front, with the cursor over empty space. The eye is at (0, 0, 3.6825).
 pub fn Viewer.of_cube() -> Viewer {
   cube = Bounds { low: vec3(-1.0, -1.0, -1.0), high: vec3(1.0, 1.0, 1.0) }
-  var viewer = Viewer { camera: Camera.new(screen, cube), controls: Controls.new() }
+  var viewer = Viewer.of(Camera.new(screen, cube))
   viewer.camera.look_from(:front)
   viewer.camera.frame(cube)
   viewer.send([:move(0, vec2(5.0, 5.0))])
@@ -64,7 +65,7 @@ pub fn Viewer.in_room() -> Viewer {
   camera.look_from(:front)
   camera.set_pivot(vec3(0.0, 1.5, -5.0))
   camera.zoom(screen / 2.0, none, camera.distance() / 9.0)
-  Viewer { camera, controls: Controls.new(), solids: [ahead, behind] }
+  Viewer { ..Viewer.of(camera), solids: [ahead, behind] }
 }
 
 // Is 500 ms into a glide of 1 s from there to the cube's back. The eye is at (3.6825, 0, 0).
@@ -75,13 +76,24 @@ pub fn Viewer.halfway_to_back() -> Viewer {
   viewer
 }
 
+fn Viewer.shown(self) -> List<Bounds<F64>> {
+  if @solids.is_empty() { [@camera.scene] } else { @solids }
+}
+
+fn nearest_depth(solids: [Bounds<F64>], ray: Ray) -> F64? {
+  solids.filter_map(solid => ray.intersect_bounds(solid)).min()
+}
+
 pub fn Viewer.send(edit self, events: [Event]) {
-  solids: List<Bounds<F64>> = if @solids.is_empty() { [@camera.scene] } else { @solids }
+  solids = @shown()
   for event in events {
-    @controls.handle(edit @camera, event, probe => {
-      solids.filter_map(solid => probe.ray.intersect_bounds(solid)).min()
-    })
+    @controls.handle(edit @camera, event, probe => nearest_depth(solids, probe.ray))
   }
+}
+
+// Answers with `depth`, whatever the solids are.
+pub fn Viewer.send_over(edit self, depth: F64?, event: Event) {
+  @controls.handle(edit @camera, event, _ => depth)
 }
 
 pub fn Viewer.glide(edit self, goal: Goal, duration: Duration = 1s) {
@@ -99,7 +111,7 @@ pub fn Viewer.faces(self, x: F64, y: F64, z: F64) -> Bool {
 
 pub fn Viewer.surface_at(self, pixel: Vec2<F64>) -> Vec3<F64> {
   ray = @camera.ray(pixel)
-  ray.at(ray.intersect_bounds(@camera.scene) else panic("the pixel is over the model"))
+  ray.at(nearest_depth(@shown(), ray) else panic("the pixel is over a solid"))
 }
 
 pub fn Viewer.draws(self, point: Vec3<F64>, pixel: Vec2<F64>) -> Bool {

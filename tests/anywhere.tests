@@ -1,10 +1,10 @@
 // Rules that the proofs stop short of, tried on cameras of every scale, setting and direction.
 
 import json
-import orbit { Camera, Controls, DepthRange, Projection, Settings, Style, View }
+import orbit { Camera, DepthRange, Projection, Settings, Style, View }
 import vectors { vec2, vec3 }
 
-import ../helpers { AnyBox, Number, screen }
+import ../helpers { AnyBox, Number, Viewer, screen }
 
 const cursor = vec2(650.0, 120.0)
 
@@ -46,19 +46,18 @@ test "a pinch stops short of its point and of a nearer surface, out to the farth
   share: u8,
   columns: [Number],
 ) {
-  var camera = start.in_projection(:perspective), controls = Controls.new()
-  (first_eye, pivot, back) = (camera.eye(), camera.pivot(), camera.axes().z)
-  wall = camera.ray(cursor).at(camera.distance() * (F64(share) + 1.0) / 256.0)
+  var viewer = Viewer.of(start.in_projection(:perspective)), unpinched = copy viewer.camera
+  (first_eye, pivot, back) = (unpinched.eye(), unpinched.pivot(), unpinched.axes().z)
+  wall = unpinched.ray(cursor).at(unpinched.distance() * (F64(share) + 1.0) / 256.0)
   finger = cursor + vec2(1.0, 0.0)
-  var unpinched = copy camera
-  controls.handle(edit camera, :press(1, cursor, :orbit), _ => none)
-  controls.handle(edit camera, :press(2, finger, :orbit), _ => none)
-  controls.handle(edit camera, :move(2, finger), _ => none)
+  viewer.send_over(none, :press(1, cursor, :orbit))
+  viewer.send_over(none, :press(2, finger, :orbit))
+  viewer.send_over(none, :move(2, finger))
   for column in columns {
     pixel = vec2(min(finger.x + column.value().abs(), 1e9), finger.y)
-    before = camera.eye()
-    controls.handle(
-      edit camera,
+    before = viewer.camera.eye()
+    viewer.controls.handle(
+      edit viewer.camera,
       :move(2, pixel),
       probe => max((probe.ray.origin - wall).dot(back), 0.0),
     ) catch :out_of_range {
@@ -67,6 +66,7 @@ test "a pinch stops short of its point and of a nearer surface, out to the farth
       return
     }
 
+    camera = viewer.camera
     expect camera.pivot() == pivot and (camera.eye() - pivot).dot(back) >= 0.99 * camera.clearance()
 
     // The eye is outside the zoom's limit, or else has only slid, which rounds as any pan does.

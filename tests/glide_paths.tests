@@ -1,6 +1,6 @@
 // Tries generated glides against a plain model of their path, and against the rules that must hold.
 
-import orbit { Camera, Controls, Goal, Projection, Settings, Style, Up }
+import orbit { Camera, Goal, Projection, Settings, Style, Up }
 import vectors { Vec3, vec2, vec3 }
 
 import ../helpers { Viewer, drawn_at, is_near, model, screen }
@@ -31,7 +31,7 @@ fn End.camera(self, up: Up) -> Camera {
 }
 
 fn on_the_way(from: Camera, goal: Goal, time: Milliseconds) -> Camera {
-  var viewer = Viewer { camera: from, controls: Controls.new() }
+  var viewer = Viewer.of(from)
   viewer.glide(goal)
   viewer.send([:tick(time * 1ms)])
   viewer.camera

@@ -90,7 +90,7 @@ test "a glide between projections travels in perspective" {
   expect close.distance().is_near(1.8412, 5e-5)
 
   (from, to) = each((home(), close), (close, home()))
-  var viewer = Viewer { ..Viewer.of_cube(), camera: from }
+  var viewer = Viewer.of(from)
   viewer.glide(:view(to.save()))
   viewer.send([:tick(500ms)])
   expect viewer.camera.projection() == :perspective and viewer.has_eye_at(0.0, 0.0, 2.6039)

@@ -13,7 +13,7 @@ import ../orientation { Style }
 const floor = Bounds { low: vec3(-10.0, 0.0, -10.0), high: vec3(10.0, 0.0, 10.0) }
 
 test "a pinch can slide under a floor, and a recall undoes that without ending the pinch" {
-  var viewer = Viewer { ..Viewer.new(), camera: Camera.new(screen, floor) }
+  var viewer = Viewer.of(Camera.new(screen, floor))
   viewer.camera.look_from(:front)
   viewer.camera.orbit(0.0, 3.0)
   viewer.send([:press(1, vec2(400.0, 310.0), :orbit), :press(2, vec2(400.0, 290.0), :orbit)])
@@ -51,13 +51,10 @@ test "a zoom backs out to a huge framed box only if `farthest` allows it" {
 test "a surface on the horizon becomes the pivot, unless the app calls it empty space" {
   var viewer = Viewer.of_cube()
   (far, depth) = (viewer.camera.clip().far, 1e15)
-  viewer.controls.handle(edit viewer.camera, :press(0, screen / 2.0, :orbit), _ => {
-    if depth <= far { depth } else { none }
-  })
-
+  viewer.send_over(if depth <= far { depth } else { none }, :press(0, screen / 2.0, :orbit))
   expect viewer.camera.pivot() == vec3(0.0, 0.0, 0.0)
 
-  viewer.controls.handle(edit viewer.camera, :press(0, screen / 2.0, :orbit), _ => depth)
+  viewer.send_over(depth, :press(0, screen / 2.0, :orbit))
   expect viewer.camera.distance().is_near(depth, 1.0)
 }
 
@@ -77,7 +74,7 @@ test "a zoom out passes through a wall, and no zoom gets back in, but a recall d
 
 test "a switch to perspective can put the eye inside a tower, unless its roof is the pivot" {
   tower = Bounds { low: vec3(-5.0, -50.0, -5.0), high: vec3(5.0, 50.0, 5.0) }
-  var viewer = Viewer { ..Viewer.new(), camera: Camera.new(screen, tower) }
+  var viewer = Viewer.of(Camera.new(screen, tower))
   viewer.camera.set_projection(:parallel)
   viewer.camera.look_from(:top)
   viewer.camera.frame(tower)
@@ -195,12 +192,12 @@ test "inside a solid, flight and the wheel crawl, unless the app skips a depth o
   var skipping = copy viewer
   viewer.send([event])
   expect viewer.has_eye_at(0.0, 0.0, crawl)
-  skipping.controls.handle(edit skipping.camera, event, _ => none)
+  skipping.send_over(none, event)
   expect skipping.has_eye_at(0.0, 0.0, stride)
 }
 
 test "at a zoom's limit, the near plane cuts a floor seen at 10 degrees, until it backs out" {
-  var viewer = Viewer { ..Viewer.new(), camera: Camera.new(screen, floor) }
+  var viewer = Viewer.of(Camera.new(screen, floor))
   viewer.camera.look_from(:front)
   viewer.camera.orbit(0.0, 10.0)
   viewer.send([:magnify(screen / 2.0, F64.infinity())])

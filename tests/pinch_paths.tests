@@ -1,9 +1,9 @@
 // Tries whole generated pinches, with surfaces that come and go under the fingers.
 
-import orbit { Camera, Controls, Projection, Settings, Style }
+import orbit { Camera, Event, Projection, Settings, Style }
 import vectors { Vec2, Vec3, vec2 }
 
-import ../helpers { Number, drawn_at, is_near, model, screen }
+import ../helpers { Number, Viewer, drawn_at, is_near, model, screen }
 
 type Finger = Int where 0 <= it <= 1
 data Spot { x: i8, y: i8 }
@@ -14,37 +14,35 @@ fn Spot.pixel(self, finger: Finger) -> Vec2<F64> {
 }
 
 data Start { style: Style, projection: Projection, turn: (i8, i8), spots: [Spot; 2] }
-data Hand { camera: Camera, controls: Controls, pixels: [Vec2<F64>; 2] }
 
-fn Hand.new(start: Start, settings: Settings = Settings {}) -> Hand {
-  var camera = Camera.new(screen, model, settings), controls = Controls.new()
-  camera.set_style(start.style)
-  camera.set_projection(start.projection)
-  camera.orbit(F64(start.turn.0), F64(start.turn.1))
-  pixels = [start.spots[0].pixel(0), start.spots[1].pixel(1)]
-  for finger, pixel in pixels {
-    controls.handle(edit camera, :press(finger, pixel, :orbit), _ => none)
-  }
+fn Start.fingers(self) -> Fingers { Fingers { pixels: [@spots[0].pixel(0), @spots[1].pixel(1)] } }
 
-  Hand { camera, controls, pixels }
+// Returns a viewer with both fingers pressed over empty space.
+fn Start.viewer(self, settings: Settings = Settings {}) -> Viewer {
+  var viewer = Viewer.of(Camera.new(screen, model, settings))
+  viewer.camera.set_style(@style)
+  viewer.camera.set_projection(@projection)
+  viewer.camera.orbit(F64(@turn.0), F64(@turn.1))
+  for finger, pixel in @fingers().pixels { viewer.send_over(none, :press(finger, pixel, :orbit)) }
+  viewer
 }
 
-fn Hand.middle(self) -> Vec2<F64> { (@pixels[0] + @pixels[1]) / 2.0 }
+data Fingers { pixels: [Vec2<F64>; 2] }
 
-fn Hand.spread(self) -> F64 { (@pixels[0] - @pixels[1]).length() }
+fn Fingers.middle(self) -> Vec2<F64> { (@pixels[0] + @pixels[1]) / 2.0 }
+
+fn Fingers.spread(self) -> F64 { (@pixels[0] - @pixels[1]).length() }
 
 fn depth_of(camera: Camera, point: Vec3<F64>) -> F64 {
   -camera.view_matrix().transform_point(point).z
 }
 
-// Moves a finger in a world of flat walls. Each goes through one of the points, and faces the eye.
-fn Hand.move(edit self, finger: Finger, pixel: Vec2<F64>, walls: [Vec3<F64>]) {
-  back = @camera.axes().z
-  @controls.handle(edit @camera, :move(finger, pixel), probe => {
+// Sends an event in a world of flat walls. Each goes through one of the points, and faces the eye.
+fn send_among(edit viewer: Viewer, walls: [Vec3<F64>], event: Event) {
+  back = viewer.camera.axes().z
+  viewer.controls.handle(edit viewer.camera, event, probe => {
     walls.map(wall => (probe.ray.origin - wall).dot(back)).filter(depth => depth >= 0.0).min()
   })
-
-  @pixels[finger] = pixel
 }
 
 // The depth may be any at all, from touching the eye to far beyond a zoom's limit.
@@ -57,12 +55,13 @@ test "back at their first spread, fingers have only panned, whatever was under t
   slide: (i8, i8),
   last_depths: [Number?; 2],
 ) {
-  var hand = Hand.new(start, settings), panned = copy hand.camera
+  var viewer = start.viewer(settings), panned = copy viewer.camera
+  fingers = start.fingers()
   step = vec2(F64(slide.0) * 2.0, F64(slide.1))
   var moves = path.map(move => (move.finger, move.to.pixel(move.finger), move.depth))
 
   // A turntable's fingers may end at another angle, so these can end upside down.
-  var ends = [hand.pixels[0] + step, hand.pixels[1] + step]
+  var ends = [fingers.pixels[0] + step, fingers.pixels[1] + step]
   if start.style is :turntable and each(false, true) {
     (ends[0].y, ends[1].y) = (ends[1].y, ends[0].y)
   }
@@ -70,18 +69,16 @@ test "back at their first spread, fingers have only panned, whatever was under t
   order: [Finger; 2] = each([0, 1], [1, 0])
   for finger in order { moves.push((finger, ends[finger], last_depths[finger])) }
 
-  panned.grab(hand.middle(), moves[0].2.map(depth => depth.value().abs()))
+  panned.grab(fingers.middle(), moves[0].2.map(depth => depth.value().abs()))
   scale = panned.eye().length() + panned.distance()
   panned.pan(step)
   for (finger, pixel, depth) in moves {
-    hand.controls.handle(edit hand.camera, :move(finger, pixel), _ => {
-      depth.map(number => number.value().abs())
-    })
+    viewer.send_over(depth.map(number => number.value().abs()), :move(finger, pixel))
   }
 
-  expect is_near(hand.camera.eye(), panned.eye(), scale * 1e-11)
-  expect hand.camera.distance().is_near(panned.distance(), scale * 1e-11)
-  expect hand.camera.pivot() == panned.pivot()
+  expect is_near(viewer.camera.eye(), panned.eye(), scale * 1e-11)
+  expect viewer.camera.distance().is_near(panned.distance(), scale * 1e-11)
+  expect viewer.camera.pivot() == panned.pivot()
 }
 
 // The walls are there for this move only. Each is so many 64ths of the held point's first depth
@@ -94,52 +91,53 @@ test "a pinch holds its point at the size of its spread, unless a nearer surface
   first_move: (Finger, Spot),
   moves: List<Move>,
 ) {
-  var hand = Hand.new(start)
-  first = hand
-  depth = depth_of(first.camera, first.camera.pivot()) * if is_over_surface { 0.75 } else { 1.0 }
-  ray = first.camera.ray(first.middle())
-  (held, beside) = (ray.at(depth), first.camera.ray(first.middle() + vec2(1.0, 0.0)).at(depth))
+  var viewer = start.viewer(), fingers = start.fingers()
+  (first, first_spread) = (viewer.camera, fingers.spread())
+  depth = depth_of(first, first.pivot()) * if is_over_surface { 0.75 } else { 1.0 }
+  ray = first.ray(fingers.middle())
+  (held, beside) = (ray.at(depth), first.ray(fingers.middle() + vec2(1.0, 0.0)).at(depth))
   surfaces: List<Vec3<F64>> = if is_over_surface { [held] } else { [] }
-  pivot = if is_over_surface { held } else { first.camera.pivot() }
-  distance = if start.projection is :parallel { first.camera.distance() } else { depth }
-  smallest = distance / (100.0 * first.camera.scene_size())
+  pivot = if is_over_surface { held } else { first.pivot() }
+  distance = if start.projection is :parallel { first.distance() } else { depth }
+  smallest = distance / (100.0 * first.scene_size())
 
   var is_slowed = false
   for move in [Move { finger: first_move.0, to: first_move.1, walls: [] }] + moves {
-    before = hand
+    (before, last_spread) = (viewer.camera, fingers.spread())
     walls = move.walls.map(share => ray.at(depth * (F64(share) + 0.5) / 64.0))
-    hand.move(move.finger, move.to.pixel(move.finger), walls + surfaces)
+    fingers.pixels[move.finger] = move.to.pixel(move.finger)
+    send_among(edit viewer, walls + surfaces, :move(move.finger, fingers.pixels[move.finger]))
 
-    expect is_near(hand.camera.pivot(), pivot)
-    expect (drawn_at(hand.camera, held).xy() - hand.middle()).length() < 1e-6
+    expect is_near(viewer.camera.pivot(), pivot)
+    expect (drawn_at(viewer.camera, held).xy() - fingers.middle()).length() < 1e-6
 
     // Only walls that are ahead of both the eye and where it began are in a zoom's way.
     in_way = walls.filter(wall => {
-      0.0 < depth_of(first.camera, wall) < depth and depth_of(before.camera, wall) > 0.0
+      0.0 < depth_of(first, wall) < depth and depth_of(before, wall) > 0.0
     })
 
-    if start.projection is :parallel or hand.spread() <= first.spread() {
+    if start.projection is :parallel or fingers.spread() <= first_spread {
       is_slowed = false
     } else if not in_way.is_empty() {
       is_slowed = true
-    } else if hand.spread() > before.spread() {
+    } else if fingers.spread() > last_spread {
       is_slowed = false
     }
 
-    size = (drawn_at(hand.camera, beside).xy() - hand.middle()).length()
-    wanted = max(hand.spread() / first.spread(), smallest)
+    size = (drawn_at(viewer.camera, beside).xy() - fingers.middle()).length()
+    wanted = max(fingers.spread() / first_spread, smallest)
     expect if is_slowed { 1.0 - 1e-6 < size < wanted + 1e-6 } else { size.is_near(wanted, 1e-6) }
     if start.projection is :parallel { continue }
 
     // No zoom gets to a wall that's in its way, or goes against the fingers.
     for wall in in_way {
-      expect depth_of(hand.camera, wall)
-        > 0.999 * min(depth_of(before.camera, wall), hand.camera.clearance())
+      expect depth_of(viewer.camera, wall)
+        > 0.999 * min(depth_of(before, wall), viewer.camera.clearance())
     }
 
-    approach = depth_of(before.camera, held) - depth_of(hand.camera, held)
-    if hand.spread() <= before.spread() { expect approach < 1e-9 }
-    if hand.spread() >= before.spread() { expect approach > -1e-9 }
+    approach = depth_of(before, held) - depth_of(viewer.camera, held)
+    if fingers.spread() <= last_spread { expect approach < 1e-9 }
+    if fingers.spread() >= last_spread { expect approach > -1e-9 }
   }
 }
 
@@ -148,16 +146,17 @@ test "a wall that stays under the fingers is approached by their spread, on any 
   share: u8,
   moves: List<(Finger, Spot)>,
 ) {
-  var hand = Hand.new(Start { ..start, projection: :perspective })
-  first = hand
-  hand.move(0, hand.pixels[0], [])
-  gap = first.camera.distance() * (F64(share) + 1.0) / 257.0
-  wall = first.camera.ray(screen / 2.0).at(gap)
+  var viewer = Start { ..start, projection: :perspective }.viewer(), fingers = start.fingers()
+  (first, first_spread) = (viewer.camera, fingers.spread())
+  viewer.send_over(none, :move(0, fingers.pixels[0]))
+  gap = first.distance() * (F64(share) + 1.0) / 257.0
+  wall = first.ray(screen / 2.0).at(gap)
   for (finger, spot) in moves {
-    hand.move(finger, spot.pixel(finger), [wall])
-    if hand.spread() >= first.spread() {
-      wanted = max(gap * first.spread() / hand.spread(), hand.camera.clearance())
-      expect depth_of(hand.camera, wall).is_near(wanted, 1e-9)
+    fingers.pixels[finger] = spot.pixel(finger)
+    send_among(edit viewer, [wall], :move(finger, fingers.pixels[finger]))
+    if fingers.spread() >= first_spread {
+      wanted = max(gap * first_spread / fingers.spread(), viewer.camera.clearance())
+      expect depth_of(viewer.camera, wall).is_near(wanted, 1e-9)
     }
   }
 }

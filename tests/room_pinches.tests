@@ -105,11 +105,10 @@ test "a third finger's release leaves a pinch its hold, and a new press of its o
 // afresh would hold that. The left one is over empty space, so a new press of it moves no pivot.
 fn closing_over_panel() -> Viewer {
   var viewer = slid_past_panel()
-  narrow_panel = Bounds { ..panel, low: vec3(-1.5, 0.0, -0.1) }
-  viewer.solids = [narrow_panel]
+  viewer.solids = [Bounds { ..panel, low: vec3(-1.5, 0.0, -0.1) }]
   viewer.send([move(2, 640.0)])
-  expect viewer.camera.ray(vec2(595.0, 300.0)).intersect_bounds(narrow_panel) is not none
-  expect viewer.camera.ray(vec2(550.0, 300.0)).intersect_bounds(narrow_panel) is none
+  expect viewer.surface_at(vec2(595.0, 300.0)).z.is_near(0.0, 1e-9)
+  expect viewer.camera.ray(vec2(550.0, 300.0)).intersect_bounds(viewer.solids[0]) is none
   viewer
 }
 
@@ -158,6 +157,6 @@ test "a bad depth in the middle of a pinch is refused, and changes nothing" {
   var viewer = closing_over_panel()
   before = viewer
   depth = each(-1.0, F64.nan())
-  expect viewer.controls.handle(edit viewer.camera, move(2, 700.0), _ => depth) fails :bad_depth
+  expect viewer.send_over(depth, move(2, 700.0)) fails :bad_depth
   expect viewer == before
 }

@@ -1,11 +1,9 @@
 // Plays generated sessions through the public module, and checks the rules wherever they end up.
 
-import orbit {
-  Camera, Controls, Drag, Event, Key, Projection, Settings, Side, Style, View, Viewport,
-}
+import orbit { Camera, Drag, Key, Projection, Settings, Side, Style, View, Viewport }
 import vectors { Vec2, vec2, vec3 }
 
-import ../helpers { AnyBox, Number, drawn_at, is_near, model, screen, shows }
+import ../helpers { AnyBox, Number, Viewer, drawn_at, is_near, shows }
 
 type Finger = Int where 0 <= it <= 2
 data Spot { x: i16, y: i16 }
@@ -28,38 +26,24 @@ type Step =
   | glide_to_box(AnyBox, Side?, milliseconds: u16)
   | tick(milliseconds: u8)
 
-data Session { camera: Camera, controls: Controls, home: View }
-
-fn Session.new(camera: Camera) -> Session {
-  Session { camera, controls: Controls.new(), home: camera.save() }
-}
-
-fn Session.send(edit self, event: Event) {
-  scene = @camera.scene
-  @controls.handle(edit @camera, event, probe => probe.ray.intersect_bounds(scene))
-}
-
-fn Session.play(edit self, step: Step) {
+fn play(edit viewer: Viewer, step: Step, home: View) {
   match step {
-    :press(finger, spot, drag) => @send(:press(finger, spot.pixel(), drag))
-    :move(finger, spot) => @send(:move(finger, spot.pixel()))
-    :release(finger) => @send(:release(finger))
-    :wheel(spot, notches) => @send(:wheel(spot.pixel(), F64(notches)))
-    :fly(key, milliseconds) => {
-      @send(:key_down(key))
-      @send(:tick(Duration.from_ms(milliseconds)))
-      @send(:key_up(key))
-    }
-    :pivot(x, y, z) => @camera.set_pivot(vec3(x.value(), y.value(), z.value()))
-    :look(from, to) => @camera.look(from.pixel(), to.pixel())
-    :look_from(side) => @camera.look_from(side)
-    :style(style) => @camera.set_style(style)
-    :projection(projection) => @camera.set_projection(projection)
-    :frame(box) => @camera.frame(box.bounds())
-    :glide_home(milliseconds) => @controls.glide(edit @camera, :view(@home), milliseconds * 1ms)
+    :press(finger, spot, drag) => viewer.send([:press(finger, spot.pixel(), drag)])
+    :move(finger, spot) => viewer.send([:move(finger, spot.pixel())])
+    :release(finger) => viewer.send([:release(finger)])
+    :wheel(spot, notches) => viewer.send([:wheel(spot.pixel(), F64(notches))])
+    :fly(key, milliseconds) =>
+      viewer.send([:key_down(key), :tick(milliseconds * 1ms), :key_up(key)])
+    :pivot(x, y, z) => viewer.camera.set_pivot(vec3(x.value(), y.value(), z.value()))
+    :look(from, to) => viewer.camera.look(from.pixel(), to.pixel())
+    :look_from(side) => viewer.camera.look_from(side)
+    :style(style) => viewer.camera.set_style(style)
+    :projection(projection) => viewer.camera.set_projection(projection)
+    :frame(box) => viewer.camera.frame(box.bounds())
+    :glide_home(milliseconds) => viewer.glide(:view(home), milliseconds * 1ms)
     :glide_to_box(box, side, milliseconds) =>
-      @controls.glide(edit @camera, :box(box.bounds(), side), milliseconds * 1ms)
-    :tick(milliseconds) => @send(:tick(milliseconds * 1ms))
+      viewer.glide(:box(box.bounds(), side), milliseconds * 1ms)
+    :tick(milliseconds) => viewer.send([:tick(milliseconds * 1ms)])
   }
 }
 
@@ -77,12 +61,12 @@ test "the rules hold after every step of a session" (
 ) {
   start = Camera.new(viewport, scene.bounds(), settings)
   sky = if settings.up is :y { vec3(0.0, 1.0, 0.0) } else { vec3(0.0, 0.0, 1.0) }
-  var session = Session.new(start)
+  var viewer = Viewer.of(start)
   for step in steps {
     // A wild session can run out of room, but nothing else may refuse it.
-    session.play(step) catch :out_of_range {}
+    play(edit viewer, step, start.save()) catch :out_of_range {}
 
-    var camera = copy session.camera
+    var camera = copy viewer.camera
     expect has_finite_matrices(camera) and 0.0 < camera.clip().near < camera.clip().far
     if camera.style() is :turntable {
       expect camera.axes().x.dot(sky) == 0.0 and camera.axes().y.dot(sky) >= 0.0
@@ -114,15 +98,15 @@ test "any view that could be stored gives a camera that works" (
 }
 
 test "a long drag doesn't drift off its pivot" {
-  var session = Session.new(Camera.new(screen, model))
-  session.camera.set_style(each(Style.all))
+  var viewer = Viewer.new()
+  viewer.camera.set_style(each(Style.all))
   start = vec2(450.0, 260.0)
-  session.send(:press(0, start, :orbit))
-  distance = session.camera.distance()
+  viewer.send([:press(0, start, :orbit)])
+  distance = viewer.camera.distance()
   for i in 0..20_000 {
-    session.send(:move(0, start + vec2((F64(i) / 7.0).sin(), (F64(i) / 11.0).sin()) * 400.0))
+    viewer.send([:move(0, start + vec2((F64(i) / 7.0).sin(), (F64(i) / 11.0).sin()) * 400.0)])
   }
 
-  expect (drawn_at(session.camera, session.camera.pivot()).xy() - start).length() < 1e-6
-  expect session.camera.distance().is_near(distance, 1e-9)
+  expect (drawn_at(viewer.camera, viewer.camera.pivot()).xy() - start).length() < 1e-6
+  expect viewer.camera.distance().is_near(distance, 1e-9)
 }
