@@ -1,6 +1,6 @@
 // These need a view's private fields.
 
-import ./helpers { AnyBox, Viewer }
+import ./helpers { AnyBox, Viewer, has_finite_matrices, is_level_and_upright }
 
 test "a glide between any views that could be stored works all the way, and arrives" (
   from: View,
@@ -9,20 +9,15 @@ test "a glide between any views that could be stored works all the way, and arri
   viewport: Viewport,
 ) {
   to = View { ..other, up: from.up, field_of_view: from.field_of_view }
-  sky = if from.up is :y { vec3(0.0, 1.0, 0.0) } else { vec3(0.0, 0.0, 1.0) }
   var viewer = Viewer.of(Camera.new(viewport, scene.bounds()))
   viewer.camera.recall(from)
   viewer.glide(:view(to))
   for time in [1us, 1ms, 299ms, 200ms, 400ms, 99998us] {
     viewer.send([:tick(time)])
     camera = viewer.camera
-    expect camera.is_gliding()
-    for matrix in [camera.view_matrix(), camera.projection_matrix()] {
-      expect matrix.columns.all(column => column.all(x => x.is_finite()))
-    }
-
+    expect camera.is_gliding() and has_finite_matrices(camera)
     if from.orientation.style() is :turntable and to.orientation.style() is :turntable {
-      expect camera.axes().x.dot(sky) == 0.0 and camera.axes().y.dot(sky) >= 0.0
+      expect is_level_and_upright(camera.axes(), from.up)
     }
   }
 

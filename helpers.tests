@@ -1,13 +1,21 @@
 // What the tests share. They judge a camera by its matrices, as a renderer would.
 
 import vectors { Vec2, Vec3, vec2, vec3 }
-import extra/space { Bounds }
+import extra/space { Bounds, Mat3 }
 import extra/space/shapes { Ray }
 
 import ./camera { Camera, Goal }
 import ./controls { Controls, Event }
+import ./inputs
+import ./orientation { Up }
 
 pub const screen: Vec2<F64> = vec2(800.0, 600.0)
+pub const center: Vec2<F64> = screen / 2.0
+
+// A new camera draws `model` under the first of these pixels. The second is far off center.
+pub const cursor: Vec2<F64> = vec2(450.0, 260.0)
+pub const upper_right: Vec2<F64> = vec2(650.0, 120.0)
+
 pub const model: Bounds<F64> = Bounds { low: vec3(-2.0, -1.0, -3.0), high: vec3(4.0, 2.0, 1.0) }
 
 pub fn is_near(a: Vec3<F64>, b: Vec3<F64>, tolerance: F64 = 1e-9) -> Bool {
@@ -38,6 +46,20 @@ pub fn shows(camera: Camera, box: Bounds<F64>) -> Bool {
     at = drawn_at(camera, corner)
     0.0 < at.x < camera.viewport.x and 0.0 < at.y < camera.viewport.y and 0.0 < at.z < 1.0
   })
+}
+
+pub fn has_finite_matrices(camera: Camera) -> Bool {
+  [camera.view_matrix(), camera.projection_matrix()].all(matrix => {
+    matrix.columns.all(column => column.all(x => x.is_finite()))
+  })
+}
+
+pub fn sky_of(up: Up) -> Vec3<F64> {
+  if up is :y { vec3(0.0, 1.0, 0.0) } else { vec3(0.0, 0.0, 1.0) }
+}
+
+pub fn is_level_and_upright(axes: Mat3<F64>, up: Up) -> Bool {
+  axes.x.dot(sky_of(up)) == 0.0 and axes.y.dot(sky_of(up)) >= 0.0
 }
 
 // An app that shows solid boxes. If it lists none, its whole scene is one.
@@ -117,6 +139,14 @@ pub fn Viewer.surface_at(self, pixel: Vec2<F64>) -> Vec3<F64> {
 pub fn Viewer.draws(self, point: Vec3<F64>, pixel: Vec2<F64>) -> Bool {
   (drawn_at(@camera, point).xy() - pixel).length() < 1e-6
 }
+
+// Any pixel that a camera accepts. A test that imports `orbit` can't name the private module.
+pub type Pixel = inputs.Pixel
+
+// A generated pixel, which is so many steps from the picture's center.
+pub data Spot { x: i8, y: i8 }
+
+pub fn Spot.pixel(self, step: F64) -> Vec2<F64> { center + vec2(F64(@x), F64(@y)) * step }
 
 // Generated tests draw numbers of every size that a box may have, with 0 among them.
 pub type Exponent = Int where -20 <= it <= 15

@@ -1,8 +1,4 @@
-import ./helpers { is_near }
-
-fn sky(up: Up) -> Vec3<F64> {
-  if up is :y { vec3(0.0, 1.0, 0.0) } else { vec3(0.0, 0.0, 1.0) }
-}
+import ./helpers { is_level_and_upright, is_near }
 
 fn is_same(a: Mat3<F64>, b: Mat3<F64>) -> Bool {
   is_near(a.x, b.x) and is_near(a.y, b.y) and is_near(a.z, b.z)
@@ -38,7 +34,7 @@ test "a turntable stays level and upright" (up: Up, turns: List<(Angle, Angle)>)
   for (right, down) in turns {
     orientation = orientation.turned(right, down)
     axes = orientation.axes(up)
-    expect axes.x.dot(sky(up)) == 0.0 and axes.y.dot(sky(up)) >= 0.0
+    expect is_level_and_upright(axes, up)
     expect is_near(axes.x.cross(axes.y), axes.z)
   }
 }

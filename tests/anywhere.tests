@@ -4,9 +4,7 @@ import json
 import orbit { Camera, DepthRange, Projection, Settings, Style, View }
 import vectors { vec2, vec3 }
 
-import ../helpers { AnyBox, Number, Viewer, screen }
-
-const cursor = vec2(650.0, 120.0)
+import ../helpers { AnyBox, Number, Viewer, screen, upper_right }
 
 data AnyCamera { scene: AnyBox, settings: Settings, style: Style, turn: (i16, i16), zoom: Number }
 
@@ -14,7 +12,7 @@ fn AnyCamera.in_projection(self, projection: Projection) -> Camera {
   var camera = Camera.new(screen, @scene.bounds(), @settings)
   camera.set_style(@style)
   camera.set_projection(projection)
-  camera.zoom(cursor, none, @zoom.value().abs())
+  camera.zoom(upper_right, none, @zoom.value().abs())
   camera.orbit(F64(@turn.0), F64(@turn.1))
   camera
 }
@@ -35,7 +33,7 @@ test "a zoom over empty space keeps the pivot, and stops short of its depth" (
   var camera = start.in_projection(:perspective)
   pivot = camera.pivot()
   for factor in factors {
-    camera.zoom(cursor, none, factor.value().abs())
+    camera.zoom(upper_right, none, factor.value().abs())
     expect camera.pivot() == pivot
     expect -camera.view_matrix().transform_point(pivot).z >= 0.99 * camera.clearance()
   }
@@ -48,9 +46,9 @@ test "a pinch stops short of its point and of a nearer surface, out to the farth
 ) {
   var viewer = Viewer.of(start.in_projection(:perspective)), unpinched = copy viewer.camera
   (first_eye, pivot, back) = (unpinched.eye(), unpinched.pivot(), unpinched.axes().z)
-  wall = unpinched.ray(cursor).at(unpinched.distance() * (F64(share) + 1.0) / 256.0)
-  finger = cursor + vec2(1.0, 0.0)
-  viewer.send_over(none, :press(1, cursor, :orbit))
+  wall = unpinched.ray(upper_right).at(unpinched.distance() * (F64(share) + 1.0) / 256.0)
+  finger = upper_right + vec2(1.0, 0.0)
+  viewer.send_over(none, :press(1, upper_right, :orbit))
   viewer.send_over(none, :press(2, finger, :orbit))
   viewer.send_over(none, :move(2, finger))
   for column in columns {

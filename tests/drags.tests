@@ -2,9 +2,7 @@ import vectors { vec2 }
 
 import ../camera { Camera, Projection }
 import ../controls { Controls }
-import ../helpers { Viewer, drawn_at, is_near, model, screen }
-
-const cursor = vec2(450.0, 260.0)
+import ../helpers { Viewer, cursor, drawn_at, is_near, model, screen }
 
 test "a drag orbits about the point that was pressed" {
   var viewer = Viewer.new()

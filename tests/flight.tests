@@ -2,7 +2,7 @@ import vectors { Vec3, vec2, vec3 }
 
 import ../camera { Projection }
 import ../controls { Drag, Event, FlightSpeed, Key }
-import ../helpers { Viewer, drawn_at, is_near, model, screen }
+import ../helpers { Spot, Viewer, drawn_at, is_near, model, screen }
 
 // Where each key flies a camera that faces the front.
 const ways: List<(Key, Vec3<F64>)> = [
@@ -210,8 +210,8 @@ test "flying after a drag that ended outside the viewport keeps the pivot" {
   expect is_near(viewer.camera.pivot(), vec3(0.0, 0.0, 1.0))
 }
 
-// One tick of flight, with the cursor so many pixels from the picture's center.
-data Leg { key: Key, milliseconds: u8, x: i8, y: i8 }
+// One tick of flight.
+data Leg { key: Key, milliseconds: u8, cursor: Spot }
 
 test "a flight's pivot is the last surface that was under the cursor" (
   projection: Projection,
@@ -220,12 +220,12 @@ test "a flight's pivot is the last surface that was under the cursor" (
   var viewer = backed_away_from_cube(), pivot = viewer.camera.pivot()
   viewer.camera.set_projection(projection)
   for leg in legs {
-    cursor = screen / 2.0 + vec2(F64(leg.x), F64(leg.y))
-    ray = viewer.camera.ray(cursor)
+    pixel = leg.cursor.pixel(1.0)
+    ray = viewer.camera.ray(pixel)
     if ray.intersect_bounds(viewer.camera.scene) is some(depth) { pivot = ray.at(depth) }
 
     elapsed = Duration.from_ms(leg.milliseconds)
-    viewer.send([:move(0, cursor), :key_down(leg.key), :tick(elapsed), :key_up(leg.key)])
+    viewer.send([:move(0, pixel), :key_down(leg.key), :tick(elapsed), :key_up(leg.key)])
     expect viewer.camera.pivot() == pivot
   }
 }
@@ -239,7 +239,7 @@ test "holding a look makes no difference to a flight" (projection: Projection, l
   hovering.send([:release(0)])
   for leg in legs {
     // The cursor leaves the viewport at times.
-    to = screen / 2.0 + vec2(F64(leg.x), F64(leg.y)) * 4.0
+    to = leg.cursor.pixel(4.0)
     hovering.camera.look(from, to)
     from = to
 

@@ -1,9 +1,9 @@
 import vectors { vec2, vec3 }
 
 import ../camera { Camera, Projection, Settings }
-import ../helpers { AnyBox, Number, Viewer, corners_of, drawn_at, is_near, model, screen, shows }
-
-const cursor = vec2(450.0, 260.0)
+import ../helpers {
+  AnyBox, Number, Viewer, corners_of, cursor, drawn_at, is_near, model, screen, shows,
+}
 
 fn parallel_camera() -> Camera {
   var camera = Camera.new(screen, model)

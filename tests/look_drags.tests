@@ -3,9 +3,8 @@
 import orbit { Camera, Drag, Projection, Settings, Style }
 import vectors { vec2, vec3 }
 
-import ../helpers { Viewer, corners_of, drawn_at, is_near, screen }
+import ../helpers { Viewer, center, corners_of, drawn_at, is_near, screen }
 
-const center = vec2(400.0, 300.0)
 const origin = vec3(0.0, 0.0, 0.0)
 
 // A drag that begins over empty space.

@@ -4,28 +4,22 @@ import orbit { Camera, FieldOfView, Settings, Style, Up, View, Viewport }
 import vectors { Vec2, Vec3, vec2, vec3 }
 import extra/space
 
-import ../helpers { is_near, model, screen }
+import ../helpers {
+  Pixel, Spot, has_finite_matrices, is_level_and_upright, is_near, model, screen, sky_of,
+}
 
-type Pixel = Vec2<F64> where it.x.abs() <= 1e9 and it.y.abs() <= 1e9
-
-// These cover the viewport, and reach well outside it.
-data Spot { x: i8, y: i8 }
-
-fn Spot.pixel(self) -> Vec2<F64> { screen / 2.0 + vec2(F64(@x), F64(@y)) * 7.0 }
+// With steps of so many pixels, spots cover the viewport and reach well outside it.
+const spacing = 7.0
 
 // A tilt of 90 or more is at a pole.
-data Start { up: Up, field_of_view: FieldOfView, heading: i16, tilt: i8 }
+data Viewpoint { up: Up, field_of_view: FieldOfView, heading: i16, tilt: i8 }
 
-fn Start.camera(self, style: Style) -> Camera {
+fn Viewpoint.camera(self, style: Style) -> Camera {
   var camera = Camera.new(screen, model, Settings { up: @up, field_of_view: @field_of_view })
   camera.set_style(style)
   camera.look_from(:front)
   camera.orbit(F64(@heading), F64(@tilt))
   camera
-}
-
-fn Start.sky(self) -> Vec3<F64> {
-  if @up is :y { vec3(0.0, 1.0, 0.0) } else { vec3(0.0, 0.0, 1.0) }
 }
 
 fn seen_at(camera: Camera, pixel: Vec2<F64>) -> Vec3<F64> {
@@ -82,12 +76,12 @@ fn slipped(camera: Camera, point: Vec3<F64>, pointer: Vec3<F64>) -> Camera {
   turned
 }
 
-fn check_turntable(start: Start, from: Vec2<F64>, to: Vec2<F64>) {
-  (before, sky) = (start.camera(:turntable), start.sky())
+fn check_turntable(start: Viewpoint, from: Vec2<F64>, to: Vec2<F64>) {
+  (before, sky) = (start.camera(:turntable), sky_of(start.up))
   (point, pointer) = (seen_at(before, from), seen_at(before, to))
   var after = copy before
   after.look(from, to)
-  expect after.axes().x.dot(sky) == 0.0 and after.axes().y.dot(sky) >= 0.0
+  expect is_level_and_upright(after.axes(), start.up)
 
   is_slip = angle_between(after, slipped(before, point, pointer)) < 1e-9
   choices = turntables_seeing(before, sky, point, to)
@@ -120,15 +114,21 @@ fn check_turntable(start: Start, from: Vec2<F64>, to: Vec2<F64>) {
 }
 
 test "a turntable takes the smaller turn, or slips by its rule" (
-  start: Start,
+  start: Viewpoint,
   from: Spot,
   to: Spot,
 ) {
-  check_turntable(start, from.pixel(), to.pixel())
+  check_turntable(start, from.pixel(spacing), to.pixel(spacing))
 }
 
 test "so it does between all the pixels of a grid, near a pole" {
-  start = Start { up: :y, field_of_view: each(45.0, 120.0), heading: 0, tilt: each(90, 80, -65) }
+  start = Viewpoint {
+    up: :y,
+    field_of_view: each(45.0, 120.0),
+    heading: 0,
+    tilt: each(90, 80, -65),
+  }
+
   var grid = List<Vec2<F64>>()
   for x in [0.0, 310.0, 400.0, 430.0, 900.0] {
     for y in [-200.0, 40.0, 270.0, 300.0, 390.0, 470.0, 800.0] { grid.push(vec2(x, y)) }
@@ -140,7 +140,7 @@ test "so it does between all the pixels of a grid, near a pole" {
 }
 
 test "so it does for a pointer that circles a pole closely" {
-  start = Start { up: :y, field_of_view: 45.0, heading: 0, tilt: each(90, -90) }
+  start = Viewpoint { up: :y, field_of_view: 45.0, heading: 0, tilt: each(90, -90) }
   step = each(7.0, -7.0, 45.0, 90.0, -90.0).to_radians()
   var offset = vec2(100.0, 100.0)
   for _ in 0..60 {
@@ -153,31 +153,31 @@ test "so it does for a pointer that circles a pole closely" {
 test "in an ordinary picture, no look turns more than four times as far as the pointer did" (
   up: Up,
   tilt: i8,
-  from: (i8, i8),
+  from: Spot,
   step: (i8, i8),
 ) {
   // The smaller scales keep both pixels near the center, where a camera at a pole draws that pole.
   scale = each(0.01, 0.1, 1.5)
-  start = screen / 2.0 + vec2(F64(from.0), F64(from.1)) * scale
+  start = from.pixel(scale)
   end = start + vec2(F64(step.0), F64(step.1)) * scale
-  before = Start { up, field_of_view: 45.0, heading: 0, tilt }.camera(each(Style.all))
+  before = Viewpoint { up, field_of_view: 45.0, heading: 0, tilt }.camera(each(Style.all))
   var after = copy before
   after.look(start, end)
   pointer_angle = space.angle_between(seen_at(before, start), seen_at(before, end))
   expect angle_between(before, after) <= 4.0 * pointer_angle + 1e-9
 }
 
-test "a free camera makes the shortest rotation" (start: Start, from: Spot, to: Spot) {
+test "a free camera makes the shortest rotation" (start: Viewpoint, from: Spot, to: Spot) {
   before = start.camera(:free)
-  (point, pointer) = (seen_at(before, from.pixel()), seen_at(before, to.pixel()))
+  (point, pointer) = (seen_at(before, from.pixel(spacing)), seen_at(before, to.pixel(spacing)))
   var after = copy before
-  after.look(from.pixel(), to.pixel())
-  expect is_near(seen_at(after, to.pixel()), point)
+  after.look(from.pixel(spacing), to.pixel(spacing))
+  expect is_near(seen_at(after, to.pixel(spacing)), point)
   expect angle_between(before, after).is_near(space.angle_between(point, pointer), 1e-9)
 }
 
 test "a look follows the horizon out to the farthest pixels" {
-  start = Start { up: :y, field_of_view: each(1.0, 45.0, 170.0), heading: 0, tilt: 0 }
+  start = Viewpoint { up: :y, field_of_view: each(1.0, 45.0, 170.0), heading: 0, tilt: 0 }
   var camera = start.camera(each(Style.all))
   from = vec2(each(-1e9, 0.0, 1e9), 300.0)
   to = vec2(each(-1e9, 0.0, 1e9), each(300.0, 0.0, 1e9))
@@ -207,6 +207,6 @@ test "any view that could be stored can look between any pixels, in perspective"
   before = camera
   camera.look(from, to)
   expect camera.eye() == before.eye() and camera.pivot() == before.pivot()
-  expect camera.view_matrix().columns.all(column => column.all(x => x.is_finite()))
+  expect has_finite_matrices(camera)
   if camera.style() is :free { expect is_near(seen_at(camera, to), seen_at(before, from)) }
 }

@@ -3,9 +3,7 @@
 import orbit { Camera, Projection, Side, Style }
 import vectors { Vec2, vec2, vec3 }
 
-import ../helpers { Viewer, is_near }
-
-const center = vec2(400.0, 300.0)
+import ../helpers { Viewer, center, is_near }
 
 fn seen_from(side: Side) -> Viewer {
   var viewer = Viewer.of_cube()

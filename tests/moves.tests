@@ -1,7 +1,7 @@
 import vectors { vec2, vec3 }
 
 import ../camera { Camera, Projection }
-import ../helpers { drawn_at, is_near, model, screen, shows }
+import ../helpers { drawn_at, is_near, model, screen, shows, upper_right }
 import ../orientation { Side, Style }
 
 fn camera_in(style: Style) -> Camera {
@@ -34,10 +34,10 @@ test "grabbing empty space keeps the pivot, unless it's behind the camera" {
 
 test "an orbit keeps the pivot's pixel and distance" (style: Style, turns: List<(i16, i16)>) {
   var camera = camera_in(style)
-  camera.grab(vec2(650.0, 120.0), 9.0)
+  camera.grab(upper_right, 9.0)
   for (right, down) in turns {
     camera.orbit(F64(right), F64(down))
-    expect (drawn_at(camera, camera.pivot()).xy() - vec2(650.0, 120.0)).length() < 1e-6
+    expect (drawn_at(camera, camera.pivot()).xy() - upper_right).length() < 1e-6
     expect camera.distance().is_near(9.0, 1e-9)
   }
 }
@@ -84,10 +84,10 @@ test "a change of style and a standard view keep the pivot's pixel and distance"
   var camera = camera_in(:free)
   camera.orbit(F64(turn.0), F64(turn.1))
   camera.twist(screen / 2.0, F64(roll))
-  camera.grab(vec2(650.0, 120.0), 9.0)
+  camera.grab(upper_right, 9.0)
   camera.set_projection(each(Projection.all))
   if each(true, false) { camera.set_style(:turntable) } else { camera.look_from(:left) }
-  expect (drawn_at(camera, camera.pivot()).xy() - vec2(650.0, 120.0)).length() < 1e-6
+  expect (drawn_at(camera, camera.pivot()).xy() - upper_right).length() < 1e-6
   expect camera.distance().is_near(9.0, 1e-9)
 }
 

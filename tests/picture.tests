@@ -2,19 +2,14 @@ import vectors { vec2, vec3 }
 import extra/space { Mat4 }
 
 import ../camera { Camera, DepthRange, Projection, Settings }
-import ../helpers { corners_of, drawn_at, is_near, model, screen, shows }
+import ../helpers { corners_of, drawn_at, is_near, model, screen, shows, sky_of }
 import ../orientation { Up }
 
 test "the pose and the view matrix are those of a camera that looks at the pivot" {
-  (up, sky) = if each(true, false) {
-    (Up.y, vec3(0.0, 1.0, 0.0))
-  } else {
-    (Up.z, vec3(0.0, 0.0, 1.0))
-  }
-
+  up = each(Up.all)
   var camera = Camera.new(screen, model, Settings { up })
   camera.set_projection(each(Projection.all))
-  expected = Mat4.look_at(camera.eye(), camera.pivot(), sky) else panic("it isn't at a pole")
+  expected = Mat4.look_at(camera.eye(), camera.pivot(), sky_of(up)) else panic("it isn't at a pole")
   for corner in corners_of(model) {
     in_camera = camera.view_matrix().transform_point(corner)
     expect is_near(in_camera, expected.transform_point(corner))

@@ -3,22 +3,24 @@
 import orbit { Camera, Event, Projection, Settings, Style }
 import vectors { Vec2, Vec3, vec2 }
 
-import ../helpers { Number, Viewer, drawn_at, is_near, model, screen }
+import ../helpers { Number, Spot, Viewer, center, drawn_at, is_near, model, screen }
 
 type Finger = Int where 0 <= it <= 1
-data Spot { x: i8, y: i8 }
 
 // One finger keeps to even columns and the other to odd ones. If they met, the pinch would end.
-fn Spot.pixel(self, finger: Finger) -> Vec2<F64> {
-  screen / 2.0 + vec2(F64(2 * Int(@x) + finger), F64(@y))
+fn finger_pixel(finger: Finger, spot: Spot) -> Vec2<F64> {
+  center + vec2(F64(2 * Int(spot.x) + finger), F64(spot.y))
 }
 
-data Start { style: Style, projection: Projection, turn: (i8, i8), spots: [Spot; 2] }
+// A camera, and where two fingers come down on it.
+data Touch { style: Style, projection: Projection, turn: (i8, i8), spots: [Spot; 2] }
 
-fn Start.fingers(self) -> Fingers { Fingers { pixels: [@spots[0].pixel(0), @spots[1].pixel(1)] } }
+fn Touch.fingers(self) -> Fingers {
+  Fingers { pixels: [finger_pixel(0, @spots[0]), finger_pixel(1, @spots[1])] }
+}
 
 // Returns a viewer with both fingers pressed over empty space.
-fn Start.viewer(self, settings: Settings = Settings {}) -> Viewer {
+fn Touch.viewer(self, settings: Settings = Settings {}) -> Viewer {
   var viewer = Viewer.of(Camera.new(screen, model, settings))
   viewer.camera.set_style(@style)
   viewer.camera.set_projection(@projection)
@@ -49,7 +51,7 @@ fn send_among(edit viewer: Viewer, walls: [Vec3<F64>], event: Event) {
 data WildMove { finger: Finger, to: Spot, depth: Number? }
 
 test "back at their first spread, fingers have only panned, whatever was under them" (
-  start: Start,
+  start: Touch,
   settings: Settings,
   path: List<WildMove>,
   slide: (i8, i8),
@@ -58,7 +60,7 @@ test "back at their first spread, fingers have only panned, whatever was under t
   var viewer = start.viewer(settings), panned = copy viewer.camera
   fingers = start.fingers()
   step = vec2(F64(slide.0) * 2.0, F64(slide.1))
-  var moves = path.map(move => (move.finger, move.to.pixel(move.finger), move.depth))
+  var moves = path.map(move => (move.finger, finger_pixel(move.finger, move.to), move.depth))
 
   // A turntable's fingers may end at another angle, so these can end upside down.
   var ends = [fingers.pixels[0] + step, fingers.pixels[1] + step]
@@ -86,7 +88,7 @@ test "back at their first spread, fingers have only panned, whatever was under t
 data Move { finger: Finger, to: Spot, walls: List<i8> }
 
 test "a pinch holds its point at the size of its spread, unless a nearer surface slows it" (
-  start: Start,
+  start: Touch,
   is_over_surface: Bool,
   first_move: (Finger, Spot),
   moves: List<Move>,
@@ -105,7 +107,7 @@ test "a pinch holds its point at the size of its spread, unless a nearer surface
   for move in [Move { finger: first_move.0, to: first_move.1, walls: [] }] + moves {
     (before, last_spread) = (viewer.camera, fingers.spread())
     walls = move.walls.map(share => ray.at(depth * (F64(share) + 0.5) / 64.0))
-    fingers.pixels[move.finger] = move.to.pixel(move.finger)
+    fingers.pixels[move.finger] = finger_pixel(move.finger, move.to)
     send_among(edit viewer, walls + surfaces, :move(move.finger, fingers.pixels[move.finger]))
 
     expect is_near(viewer.camera.pivot(), pivot)
@@ -142,17 +144,17 @@ test "a pinch holds its point at the size of its spread, unless a nearer surface
 }
 
 test "a wall that stays under the fingers is approached by their spread, on any path" (
-  start: Start,
+  start: Touch,
   share: u8,
   moves: List<(Finger, Spot)>,
 ) {
-  var viewer = Start { ..start, projection: :perspective }.viewer(), fingers = start.fingers()
+  var viewer = Touch { ..start, projection: :perspective }.viewer(), fingers = start.fingers()
   (first, first_spread) = (viewer.camera, fingers.spread())
   viewer.send_over(none, :move(0, fingers.pixels[0]))
   gap = first.distance() * (F64(share) + 1.0) / 257.0
   wall = first.ray(screen / 2.0).at(gap)
   for (finger, spot) in moves {
-    fingers.pixels[finger] = spot.pixel(finger)
+    fingers.pixels[finger] = finger_pixel(finger, spot)
     send_among(edit viewer, [wall], :move(finger, fingers.pixels[finger]))
     if fingers.spread() >= first_spread {
       wanted = max(gap * first_spread / fingers.spread(), viewer.camera.clearance())

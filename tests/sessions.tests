@@ -3,21 +3,26 @@
 import orbit { Camera, Drag, Key, Projection, Settings, Side, Style, View, Viewport }
 import vectors { Vec2, vec2, vec3 }
 
-import ../helpers { AnyBox, Number, Viewer, drawn_at, is_near, shows }
+import ../helpers {
+  AnyBox, Number, Viewer, cursor, drawn_at, has_finite_matrices, is_level_and_upright, is_near,
+  shows,
+}
 
 type Finger = Int where 0 <= it <= 2
-data Spot { x: i16, y: i16 }
 
-fn Spot.pixel(self) -> Vec2<F64> { vec2(F64(@x), F64(@y)) }
+// These reach much farther outside the viewport than a Spot does.
+type WholePixel = (i16, i16)
+
+fn pixel_at(whole: WholePixel) -> Vec2<F64> { vec2(F64(whole.0), F64(whole.1)) }
 
 type Step =
-  | press(Finger, Spot, Drag)
-  | move(Finger, Spot)
+  | press(Finger, WholePixel, Drag)
+  | move(Finger, WholePixel)
   | release(Finger)
-  | wheel(Spot, i8)
+  | wheel(WholePixel, i8)
   | fly(Key, milliseconds: u16)
   | pivot(Number, Number, Number)
-  | look(Spot, Spot)
+  | look(WholePixel, WholePixel)
   | look_from(Side)
   | style(Style)
   | projection(Projection)
@@ -28,14 +33,14 @@ type Step =
 
 fn play(edit viewer: Viewer, step: Step, home: View) {
   match step {
-    :press(finger, spot, drag) => viewer.send([:press(finger, spot.pixel(), drag)])
-    :move(finger, spot) => viewer.send([:move(finger, spot.pixel())])
+    :press(finger, at, drag) => viewer.send([:press(finger, pixel_at(at), drag)])
+    :move(finger, at) => viewer.send([:move(finger, pixel_at(at))])
     :release(finger) => viewer.send([:release(finger)])
-    :wheel(spot, notches) => viewer.send([:wheel(spot.pixel(), F64(notches))])
+    :wheel(at, notches) => viewer.send([:wheel(pixel_at(at), F64(notches))])
     :fly(key, milliseconds) =>
       viewer.send([:key_down(key), :tick(milliseconds * 1ms), :key_up(key)])
     :pivot(x, y, z) => viewer.camera.set_pivot(vec3(x.value(), y.value(), z.value()))
-    :look(from, to) => viewer.camera.look(from.pixel(), to.pixel())
+    :look(from, to) => viewer.camera.look(pixel_at(from), pixel_at(to))
     :look_from(side) => viewer.camera.look_from(side)
     :style(style) => viewer.camera.set_style(style)
     :projection(projection) => viewer.camera.set_projection(projection)
@@ -47,12 +52,6 @@ fn play(edit viewer: Viewer, step: Step, home: View) {
   }
 }
 
-fn has_finite_matrices(camera: Camera) -> Bool {
-  [camera.view_matrix(), camera.projection_matrix()].all(matrix => {
-    matrix.columns.all(column => column.all(x => x.is_finite()))
-  })
-}
-
 test "the rules hold after every step of a session" (
   scene: AnyBox,
   viewport: Viewport,
@@ -60,7 +59,6 @@ test "the rules hold after every step of a session" (
   steps: List<Step>,
 ) {
   start = Camera.new(viewport, scene.bounds(), settings)
-  sky = if settings.up is :y { vec3(0.0, 1.0, 0.0) } else { vec3(0.0, 0.0, 1.0) }
   var viewer = Viewer.of(start)
   for step in steps {
     // A wild session can run out of room, but nothing else may refuse it.
@@ -68,9 +66,7 @@ test "the rules hold after every step of a session" (
 
     var camera = copy viewer.camera
     expect has_finite_matrices(camera) and 0.0 < camera.clip().near < camera.clip().far
-    if camera.style() is :turntable {
-      expect camera.axes().x.dot(sky) == 0.0 and camera.axes().y.dot(sky) >= 0.0
-    }
+    if camera.style() is :turntable { expect is_level_and_upright(camera.axes(), settings.up) }
 
     expect is_near(camera.pose().turn.rotate(vec3(1.0, 0.0, 0.0)), camera.axes().x)
     expect is_near(camera.pose().turn.rotate(vec3(0.0, 1.0, 0.0)), camera.axes().y)
@@ -100,13 +96,12 @@ test "any view that could be stored gives a camera that works" (
 test "a long drag doesn't drift off its pivot" {
   var viewer = Viewer.new()
   viewer.camera.set_style(each(Style.all))
-  start = vec2(450.0, 260.0)
-  viewer.send([:press(0, start, :orbit)])
+  viewer.send([:press(0, cursor, :orbit)])
   distance = viewer.camera.distance()
   for i in 0..20_000 {
-    viewer.send([:move(0, start + vec2((F64(i) / 7.0).sin(), (F64(i) / 11.0).sin()) * 400.0)])
+    viewer.send([:move(0, cursor + vec2((F64(i) / 7.0).sin(), (F64(i) / 11.0).sin()) * 400.0)])
   }
 
-  expect (drawn_at(viewer.camera, viewer.camera.pivot()).xy() - start).length() < 1e-6
+  expect (drawn_at(viewer.camera, viewer.camera.pivot()).xy() - cursor).length() < 1e-6
   expect viewer.camera.distance().is_near(distance, 1e-9)
 }

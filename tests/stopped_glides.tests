@@ -5,9 +5,7 @@ import orbit { Event, Key, View }
 import vectors { vec2, vec3 }
 import extra/space { Bounds }
 
-import ../helpers { Viewer, model, screen }
-
-const center = vec2(400.0, 300.0)
+import ../helpers { Viewer, center, model, screen }
 
 test "a press stops a glide without shifting the picture" {
   var viewer = Viewer.of_cube()

@@ -2,9 +2,7 @@ import vectors { vec2, vec3 }
 import extra/space { Bounds }
 
 import ../camera { Camera, Projection, Settings }
-import ../helpers { AnyBox, Number, Viewer, drawn_at, model, screen }
-
-const cursor = vec2(450.0, 260.0)
+import ../helpers { AnyBox, Number, Viewer, cursor, drawn_at, model, screen }
 
 fn depth_of_model(camera: Camera) -> F64 {
   camera.ray(cursor).intersect_bounds(model) else panic("the cursor is over the model")
