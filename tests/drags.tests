@@ -1,7 +1,6 @@
+import orbit { Camera, Controls, Projection }
 import vectors { vec2 }
 
-import ../camera { Camera, Projection }
-import ../controls { Controls }
 import ../helpers { Viewer, cursor, drawn_at, is_near, model, screen }
 
 test "a drag orbits about the point that was pressed" {

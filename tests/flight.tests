@@ -1,8 +1,7 @@
+import orbit { Drag, Event, FlightSpeed, Key, Projection }
 import vectors { Vec3, vec2, vec3 }
 
-import ../camera { Projection }
-import ../controls { Drag, Event, FlightSpeed, Key }
-import ../helpers { Spot, Viewer, drawn_at, is_near, model, screen }
+import ../helpers { Spot, Viewer, center, drawn_at, is_near, model, screen }
 
 // Where each key flies a camera that faces the front.
 const ways: List<(Key, Vec3<F64>)> = [
@@ -61,15 +60,15 @@ test "letting go of one key leaves the others held" {
 
 test "using the pointer doesn't let go of a key" {
   var viewer = facing_front()
-  viewer.send([:key_down(:up), :press(0, screen / 2.0, :orbit), :move(0, screen), :release(0)])
-  viewer.send([:wheel(screen / 2.0, 1.0), :magnify(screen / 2.0, 2.0)])
+  viewer.send([:key_down(:up), :press(0, center, :orbit), :move(0, screen), :release(0)])
+  viewer.send([:wheel(center, 1.0), :magnify(center, 2.0)])
   expect viewer.controls.is_flying()
 }
 
 test "flight slows toward the surface under the cursor, and then passes through" {
   var viewer = facing_front()
   gap = viewer.camera.eye().z - model.high.z
-  viewer.send([:move(0, screen / 2.0), :key_down(:forward), :tick(500ms), :tick(500ms)])
+  viewer.send([:move(0, center), :key_down(:forward), :tick(500ms), :tick(500ms)])
   expect (viewer.camera.eye().z - model.high.z).is_near(gap / 4.0, 1e-9)
   for _ in 0..60 { viewer.send([:tick(100ms)]) }
   expect model.contains_point(viewer.camera.eye())
@@ -115,7 +114,7 @@ test "in a parallel view, flight's speed doesn't depend on the pivot" {
 
 test "backing away for an hour stays in range" {
   var viewer = facing_front()
-  viewer.send([:move(0, screen / 2.0), :key_down(:backward)])
+  viewer.send([:move(0, center), :key_down(:backward)])
   for _ in 0..3600 { viewer.send([:tick(1s)]) }
   expect viewer.camera.eye().z < 3600.0 * 100.0 * viewer.camera.scene_size()
 }
@@ -123,17 +122,17 @@ test "backing away for an hour stays in range" {
 test "in a parallel view, flying forward zooms" {
   var viewer = facing_front()
   viewer.camera.set_projection(:parallel)
-  before = drawn_at(viewer.camera, model.high).xy() - screen / 2.0
+  before = drawn_at(viewer.camera, model.high).xy() - center
   viewer.send([:key_down(:forward), :tick(1s)])
-  expect viewer.draws(model.high, screen / 2.0 + before * 1.0.exp())
+  expect viewer.draws(model.high, center + before * 1.0.exp())
 }
 
 test "flying in the middle of a drag doesn't take its pivot away" {
   var viewer = facing_front()
-  viewer.send([:press(0, screen / 2.0, :orbit), :move(0, vec2(420.0, 300.0))])
+  viewer.send([:press(0, center, :orbit), :move(0, vec2(420.0, 300.0))])
   pivot = viewer.camera.pivot()
   viewer.send([:key_down(:forward), :tick(100ms)])
-  expect viewer.camera.pivot() == pivot and viewer.draws(pivot, screen / 2.0)
+  expect viewer.camera.pivot() == pivot and viewer.draws(pivot, center)
 }
 
 fn backed_away_from_cube() -> Viewer {
@@ -155,20 +154,20 @@ test "after a flight, a switch to parallel keeps the model's size" {
 test "after a flight, a drag on the background turns the model where it stands" {
   var viewer = backed_away_from_cube()
   viewer.send([:press(0, vec2(100.0, 100.0), :orbit), :move(0, vec2(250.0, 100.0))])
-  expect viewer.draws(Vec3.zero(), screen / 2.0)
+  expect viewer.draws(Vec3.zero(), center)
   expect is_near(viewer.camera.eye(), vec3(-10.4156, 0.0, 10.4156), 1e-4)
 }
 
 test "flying at a surface leaves the pivot on it" {
   var viewer = Viewer.of_cube()
-  viewer.send([:move(0, screen / 2.0), :key_down(:forward), :tick(500ms)])
+  viewer.send([:move(0, center), :key_down(:forward), :tick(500ms)])
   expect is_near(viewer.camera.eye(), vec3(0.0, 0.0, 2.3412), 1e-4)
   expect is_near(viewer.camera.pivot(), vec3(0.0, 0.0, 1.0))
 }
 
 test "a late tick doesn't fly through the model" {
   var viewer = Viewer.of_cube()
-  viewer.send([:move(0, screen / 2.0), :key_down(:forward), :tick(2s)])
+  viewer.send([:move(0, center), :key_down(:forward), :tick(2s)])
   expect viewer.has_eye_at(0.0, 0.0, 2.3412)
   viewer.send([:tick(2s)])
   expect viewer.has_eye_at(0.0, 0.0, 1.6706)
@@ -176,7 +175,7 @@ test "a late tick doesn't fly through the model" {
 
 test "a late tick counts in full when flying backward" {
   var viewer = Viewer.of_cube()
-  viewer.send([:move(0, screen / 2.0), :key_down(:backward), :tick(2s)])
+  viewer.send([:move(0, center), :key_down(:backward), :tick(2s)])
   expect viewer.has_eye_at(0.0, 0.0, 9.0474)
 }
 
@@ -198,14 +197,14 @@ test "flying across a parallel view leaves the pivot on the model" {
 
 test "flying after a tap on the background keeps the pivot" {
   var viewer = Viewer.of_cube()
-  viewer.send([:move(0, screen / 2.0), :press(1, vec2(5.0, 5.0), :orbit), :release(1)])
+  viewer.send([:move(0, center), :press(1, vec2(5.0, 5.0), :orbit), :release(1)])
   viewer.send([:key_down(:backward), :tick(20ms)])
   expect viewer.camera.pivot() == Vec3.zero()
 }
 
 test "flying after a drag that ended outside the viewport keeps the pivot" {
   var viewer = Viewer.of_cube()
-  viewer.send([:wheel(screen / 2.0, 10.0), :press(0, screen / 2.0, :zoom)])
+  viewer.send([:wheel(center, 10.0), :press(0, center, :zoom)])
   viewer.send([:move(0, vec2(1500.0, 300.0)), :release(0), :key_down(:backward), :tick(20ms)])
   expect is_near(viewer.camera.pivot(), vec3(0.0, 0.0, 1.0))
 }
@@ -233,7 +232,7 @@ test "a flight's pivot is the last surface that was under the cursor" (
 test "holding a look makes no difference to a flight" (projection: Projection, legs: List<Leg>) {
   var holding = Viewer.in_room()
   holding.camera.set_projection(projection)
-  var from = screen / 2.0
+  var from = center
   holding.send([:press(0, from, :look)])
   var hovering = copy holding
   hovering.send([:release(0)])
@@ -257,7 +256,7 @@ test "any other drag, and any pinch, keeps its pivot through a flight" (
 ) {
   if drags is [] | [:look] { return }
   var viewer = Viewer.in_room()
-  for pointer, drag in drags { viewer.send([:press(pointer, screen / 2.0, drag)]) }
+  for pointer, drag in drags { viewer.send([:press(pointer, center, drag)]) }
   viewer.camera.set_pivot(vec3(1.0, 1.0, 1.0))
   viewer.send([:key_down(key), :tick(20ms)])
   expect viewer.camera.pivot() == vec3(1.0, 1.0, 1.0)
@@ -273,7 +272,7 @@ test "no tick covers more than half of the way to the surface ahead, until the l
   viewer.send(keys.map(key => Event.key_down(key)) + [:key_down(:forward), :key_up(:backward)])
   stride = 0.01 * viewer.camera.scene_size()
   for milliseconds in ticks {
-    gap = viewer.camera.ray(screen / 2.0).intersect_bounds(viewer.solids[0]) else return
+    gap = viewer.camera.ray(center).intersect_bounds(viewer.solids[0]) else return
     eye = viewer.camera.eye()
     viewer.send([:tick(Duration.from_ms(milliseconds))])
     expect eye.z - viewer.camera.eye().z <= max(gap, stride) / 2.0 + 1e-9

@@ -1,10 +1,8 @@
+import orbit { Camera, Projection, Settings, Style, Viewport }
 import vectors { vec2, vec3 }
 import extra/space { Bounds }
 
-import ../camera { Camera, Projection, Settings }
 import ../helpers { AnyBox, corners_of, drawn_at, is_near, model, screen, shows }
-import ../inputs { Viewport }
-import ../orientation { Style }
 
 test "a framed box shows all eight corners" (
   scene: AnyBox,

@@ -3,7 +3,7 @@
 import orbit { Camera, Goal, Projection, Settings, Style, Up }
 import vectors { Vec3, vec2, vec3 }
 
-import ../helpers { Viewer, drawn_at, is_near, model, screen }
+import ../helpers { Viewer, center, drawn_at, is_near, model, screen }
 
 // One end of a glide. Its pivot may be anywhere, including behind the camera.
 data End {
@@ -24,7 +24,7 @@ fn End.camera(self, up: Up) -> Camera {
   camera.set_style(@style)
   camera.set_projection(@projection)
   camera.orbit(F64(@turn.0), F64(@turn.1))
-  camera.zoom(screen / 2.0, none, 1.05.powi(@zoom))
+  camera.zoom(center, none, 1.05.powi(@zoom))
   camera.pan(vec2(F64(@pan.0), F64(@pan.1)) * 3.0)
   camera.set_pivot(vec3(F64(@pivot.0), F64(@pivot.1), F64(@pivot.2)) / 4.0)
   camera
@@ -41,7 +41,7 @@ fn focus_of(camera: Camera) -> Vec3<F64> {
   var parallel = copy camera
   parallel.set_projection(:parallel)
   depth = -parallel.view_matrix().transform_point(parallel.pivot()).z
-  parallel.ray(screen / 2.0).at(depth)
+  parallel.ray(center).at(depth)
 }
 
 fn progress_at(time: Milliseconds) -> F64 {
@@ -120,7 +120,7 @@ test "distances that differ by a rounding count as equal" {
   var from = Viewer.of_cube().camera
   from.set_projection(:parallel)
   var to = copy from
-  to.zoom(screen / 2.0, none, 1.0 + F64.epsilon() * F64(each(-3..=3)))
+  to.zoom(center, none, 1.0 + F64.epsilon() * F64(each(-3..=3)))
   to.pan(vec2(300.0, 0.0))
   expect is_near(on_the_way(from, :view(to.save()), 250).pivot(), focus_of(to) * 0.15625)
 }
@@ -136,7 +136,7 @@ test "a glide from a pivot on the horizon is steady as it arrives" {
 
 test "a larger scene doesn't change the path out of a close-up" {
   var viewer = Viewer.of_cube()
-  viewer.send([:magnify(screen / 2.0, F64.infinity())])
+  viewer.send([:magnify(center, F64.infinity())])
   viewer.glide(:view(Viewer.of_cube().camera.save()))
   var grown = copy viewer
   grown.camera.set_scene(model.expand(50.0))

@@ -3,7 +3,7 @@
 import orbit { Camera, Settings, View }
 import vectors { Vec3, vec2, vec3 }
 
-import ../helpers { Viewer, is_near, screen }
+import ../helpers { Viewer, center, is_near, screen }
 
 fn home() -> Camera { Viewer.of_cube().camera }
 
@@ -26,7 +26,7 @@ test "starting moves nothing, and nor does a tick of no time" {
 
 test "starting lets go of pointers and keys" {
   var viewer = Viewer.of_cube()
-  viewer.send([:press(0, screen / 2.0, :orbit), :key_down(:forward)])
+  viewer.send([:press(0, center, :orbit), :key_down(:forward)])
   viewer.glide(:view(home_orbited(90.0)), each(0s, 1s))
   expect not viewer.controls.is_flying()
   viewer.send([:move(0, vec2(9.0, 9.0)), :tick(2s), :tick(1s)])
@@ -86,7 +86,7 @@ test "a free camera becomes a turntable only when it arrives" {
 test "a glide between projections travels in perspective" {
   var close = home()
   close.set_projection(:parallel)
-  close.zoom(screen / 2.0, none, 2.0)
+  close.zoom(center, none, 2.0)
   expect close.distance().is_near(1.8412, 5e-5)
 
   (from, to) = each((home(), close), (close, home()))
@@ -103,7 +103,7 @@ test "a parallel view's focus is at its pivot's depth, whatever its distance" {
   viewer.camera.set_projection(:parallel)
 
   // This makes the cube's face the pivot, so the focus has 0.5858 of its way behind it at 500 ms.
-  viewer.send([:magnify(screen / 2.0, 2.0)])
+  viewer.send([:magnify(center, 2.0)])
   goal = viewer.camera.save()
   viewer.camera.recall(home().save())
   viewer.glide(:view(goal))
@@ -130,7 +130,7 @@ test "the first tick doesn't jolt the picture, wherever the pivot is" {
 test "a glide passes through a surface, and asks for no depths" {
   var viewer = Viewer.of_cube(), beyond = home(), questions = 0
   beyond.fly(vec3(0.0, 0.0, -2.0))
-  viewer.send([:move(0, screen / 2.0), :key_down(:forward)])
+  viewer.send([:move(0, center), :key_down(:forward)])
   viewer.glide(:view(beyond.save()))
   for z in [0.0, -3.6825] {
     viewer.controls.handle(edit viewer.camera, :tick(500ms), _ => {

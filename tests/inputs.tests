@@ -1,12 +1,10 @@
 // Each limit on input, from both sides and in every coordinate.
 
+import orbit { Camera, Event, Projection, Style }
 import vectors { Vec3, vec2, vec3 }
 import extra/space { Bounds }
 
-import ../camera { Camera, Projection }
-import ../controls { Event }
-import ../helpers { Viewer, model, screen }
-import ../orientation { Style }
+import ../helpers { Viewer, center, model, screen }
 
 fn any_camera() -> Camera {
   var camera = Camera.new(screen, model)
@@ -52,10 +50,10 @@ test "a pixel is within 1e9 of the corner" {
 
 test "a depth is from 0 to 1e30" {
   var camera = any_camera()
-  expect camera.grab(screen / 2.0, each(0.0, 1e30)) succeeds
+  expect camera.grab(center, each(0.0, 1e30)) succeeds
   bad = each(-1e-300, beyond(1e30))
-  expect camera.grab(screen / 2.0, bad) fails :bad_depth
-  expect camera.zoom(screen / 2.0, bad, 2.0) fails :bad_depth
+  expect camera.grab(center, bad) fails :bad_depth
+  expect camera.zoom(center, bad, 2.0) fails :bad_depth
 }
 
 test "an angle is within 1e15 degrees" {
@@ -109,6 +107,6 @@ test "an event with a bad number is refused, even if it would move nothing" {
 test "a wheel's NaN is refused even if the wheel's speed is 1" {
   var viewer = Viewer.new()
   viewer.controls.speeds.wheel_zoom = 1.0
-  expect viewer.send([:wheel(screen / 2.0, F64.nan())]) fails :bad_factor
+  expect viewer.send([:wheel(center, F64.nan())]) fails :bad_factor
   expect viewer.camera.pivot() == model.center()
 }

@@ -1,6 +1,6 @@
+import orbit { Camera, Projection, Settings }
 import vectors { vec2, vec3 }
 
-import ../camera { Camera, Projection, Settings }
 import ../helpers {
   AnyBox, Number, Viewer, corners_of, cursor, drawn_at, is_near, model, screen, shows,
 }

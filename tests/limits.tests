@@ -2,13 +2,11 @@
 // pinch is tested with the other pinches.
 
 import json
+import orbit { Camera, Event, Settings, Style, View }
 import vectors { vec2, vec3 }
 import extra/space { Bounds }
 
-import ../camera { Camera, Settings, View }
-import ../controls { Event }
-import ../helpers { Viewer, drawn_at, model, screen, shows }
-import ../orientation { Style }
+import ../helpers { Viewer, center, drawn_at, model, screen, shows }
 
 const floor = Bounds { low: vec3(-10.0, 0.0, -10.0), high: vec3(10.0, 0.0, 10.0) }
 
@@ -28,13 +26,13 @@ test "a pinch can slide under a floor, and a recall undoes that without ending t
 
 test "a larger scene can clip a close-up, and the least zoom out shows it again" {
   var viewer = Viewer.of_cube()
-  viewer.send([:magnify(screen / 2.0, F64.infinity())])
+  viewer.send([:magnify(center, F64.infinity())])
   var camera = copy viewer.camera
   (surface, depth) = (camera.pivot(), camera.distance())
   camera.set_scene(camera.scene.expand(9.0))
   expect drawn_at(camera, surface).z < 0.0
 
-  camera.zoom(screen / 2.0, depth, 0.99)
+  camera.zoom(center, depth, 0.99)
   expect 0.0 < drawn_at(camera, surface).z < 1.0
 }
 
@@ -43,29 +41,29 @@ test "a zoom backs out to a huge framed box only if `farthest` allows it" {
   var camera = Camera.new(screen, model, Settings { farthest })
   camera.frame(model.expand(1000.0))
   framed = camera.distance()
-  camera.zoom(screen / 2.0, none, 2.0)
-  camera.zoom(screen / 2.0, none, 0.5)
+  camera.zoom(center, none, 2.0)
+  camera.zoom(center, none, 0.5)
   expect camera.distance().is_near(framed * share, 1e-9)
 }
 
 test "a surface on the horizon becomes the pivot, unless the app calls it empty space" {
   var viewer = Viewer.of_cube()
   (far, depth) = (viewer.camera.clip().far, 1e15)
-  viewer.send_over(if depth <= far { depth } else { none }, :press(0, screen / 2.0, :orbit))
+  viewer.send_over(if depth <= far { depth } else { none }, :press(0, center, :orbit))
   expect viewer.camera.pivot() == vec3(0.0, 0.0, 0.0)
 
-  viewer.send_over(depth, :press(0, screen / 2.0, :orbit))
+  viewer.send_over(depth, :press(0, center, :orbit))
   expect viewer.camera.distance().is_near(depth, 1.0)
 }
 
 test "a zoom out passes through a wall, and no zoom gets back in, but a recall does" {
   var viewer = Viewer.in_room()
   inside = viewer.camera.save()
-  viewer.send([:wheel(screen / 2.0, -1.0)])
+  viewer.send([:wheel(center, -1.0)])
   expect viewer.has_eye_at(0.0, 1.5, 5.8)
-  viewer.send([:wheel(screen / 2.0, 1.0)])
+  viewer.send([:wheel(center, 1.0)])
   expect viewer.has_eye_at(0.0, 1.5, 5.7)
-  viewer.send(List.filled(200, :wheel(screen / 2.0, 1.0)))
+  viewer.send(List.filled(200, :wheel(center, 1.0)))
   expect viewer.has_eye_at(0.0, 1.5, 5.2015)
 
   viewer.camera.recall(inside)
@@ -85,13 +83,13 @@ test "a switch to perspective can put the eye inside a tower, unless its roof is
   viewer.camera.frame(tower)
   expect viewer.has_eye_at(0.0, 63.4123, 0.0)
 
-  on_roof.send([:press(0, screen / 2.0, :orbit)])
+  on_roof.send([:press(0, center, :orbit)])
   on_roof.camera.set_projection(:perspective)
   expect on_roof.has_eye_at(0.0, 63.4123, 0.0)
 }
 
 fn turn_around(edit viewer: Viewer) {
-  for _ in 0..8 { viewer.camera.look(screen / 2.0, vec2(700.0, 300.0)) }
+  for _ in 0..8 { viewer.camera.look(center, vec2(700.0, 300.0)) }
 }
 
 test "a glide between two views from one spot leaves that spot" {
@@ -182,12 +180,12 @@ test "flight takes about 7 s to get through a wall, or 3 s with a longer stride"
 test "inside a solid, flight and the wheel crawl, unless the app skips a depth of 0" {
   var viewer = Viewer.of_cube()
   viewer.camera.set_pivot(vec3(0.0, 0.0, -1.0))
-  viewer.camera.zoom(screen / 2.0, none, viewer.camera.distance())
+  viewer.camera.zoom(center, none, viewer.camera.distance())
   expect viewer.has_eye_at(0.0, 0.0, 0.0)
 
-  viewer.send([:move(0, screen / 2.0), :key_down(:backward)])
+  viewer.send([:move(0, center), :key_down(:backward)])
   (event, crawl, stride) =
-    each((Event.tick(500ms), 0.0173, 0.5), (Event.wheel(screen / 2.0, -1.0), 0.0004, 0.2))
+    each((Event.tick(500ms), 0.0173, 0.5), (Event.wheel(center, -1.0), 0.0004, 0.2))
 
   var skipping = copy viewer
   viewer.send([event])
@@ -200,11 +198,11 @@ test "at a zoom's limit, the near plane cuts a floor seen at 10 degrees, until i
   var viewer = Viewer.of(Camera.new(screen, floor))
   viewer.camera.look_from(:front)
   viewer.camera.orbit(0.0, 10.0)
-  viewer.send([:magnify(screen / 2.0, F64.infinity())])
+  viewer.send([:magnify(center, F64.infinity())])
   bottom = vec2(400.0, 600.0)
-  expect drawn_at(viewer.camera, viewer.surface_at(screen / 2.0)).z > 0.0
+  expect drawn_at(viewer.camera, viewer.surface_at(center)).z > 0.0
   expect drawn_at(viewer.camera, viewer.surface_at(bottom)).z < 0.0
 
-  viewer.send([:magnify(screen / 2.0, 0.5)])
+  viewer.send([:magnify(center, 0.5)])
   expect drawn_at(viewer.camera, viewer.surface_at(bottom)).z > 0.0
 }

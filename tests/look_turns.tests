@@ -1,11 +1,11 @@
 // Tries generated looks against what the ticket says of their turns.
 
 import orbit { Camera, FieldOfView, Settings, Style, Up, View, Viewport }
-import vectors { Vec2, Vec3, vec2, vec3 }
+import vectors { Vec2, Vec3, vec2 }
 import extra/space
 
 import ../helpers {
-  Pixel, Spot, has_finite_matrices, is_level_and_upright, is_near, model, screen, sky_of,
+  Pixel, Spot, center, has_finite_matrices, is_level_and_upright, is_near, model, screen, sky_of,
 }
 
 // With steps of so many pixels, spots cover the viewport and reach well outside it.
@@ -145,7 +145,7 @@ test "so it does for a pointer that circles a pole closely" {
   var offset = vec2(100.0, 100.0)
   for _ in 0..60 {
     next = offset.rotate(vec2(step.cos(), step.sin()))
-    check_turntable(start, screen / 2.0 + offset, screen / 2.0 + next)
+    check_turntable(start, center + offset, center + next)
     offset = next
   }
 }

@@ -1,8 +1,7 @@
+import orbit { Camera, Projection, Side, Style }
 import vectors { vec2, vec3 }
 
-import ../camera { Camera, Projection }
-import ../helpers { drawn_at, is_near, model, screen, shows, upper_right }
-import ../orientation { Side, Style }
+import ../helpers { center, drawn_at, is_near, model, screen, shows, upper_right }
 
 fn camera_in(style: Style) -> Camera {
   var camera = Camera.new(screen, model)
@@ -83,7 +82,7 @@ test "a change of style and a standard view keep the pivot's pixel and distance"
 ) {
   var camera = camera_in(:free)
   camera.orbit(F64(turn.0), F64(turn.1))
-  camera.twist(screen / 2.0, F64(roll))
+  camera.twist(center, F64(roll))
   camera.grab(upper_right, 9.0)
   camera.set_projection(each(Projection.all))
   if each(true, false) { camera.set_style(:turntable) } else { camera.look_from(:left) }

@@ -1,7 +1,7 @@
+import orbit { Camera, Projection, Settings }
 import vectors { vec2, vec3 }
 
-import ../camera { Camera, Projection, Settings }
-import ../helpers { corners_of, drawn_at, is_near, model, screen }
+import ../helpers { center, corners_of, drawn_at, is_near, model, screen }
 
 test "a ray's points are drawn at its pixel and depth" (x: i16, y: i16, settings: Settings) {
   var camera = Camera.new(screen, model, settings)
@@ -31,8 +31,8 @@ test "the depth buffer leads back to the point that was drawn" {
     expect camera.unproject(at.xy(), at.z) is some(point) and is_near(point, corner)
   }
 
-  expect camera.unproject(screen / 2.0, 1.0) is none
-  expect camera.unproject(screen / 2.0, each(-0.1, 1.1, F64.nan())) fails :bad_depth
+  expect camera.unproject(center, 1.0) is none
+  expect camera.unproject(center, each(-0.1, 1.1, F64.nan())) fails :bad_depth
 }
 
 test "a pixel that isn't finite has no ray" {

@@ -1,9 +1,8 @@
+import orbit { Camera, DepthRange, Projection, Settings, Up }
 import vectors { vec2, vec3 }
 import extra/space { Mat4 }
 
-import ../camera { Camera, DepthRange, Projection, Settings }
 import ../helpers { corners_of, drawn_at, is_near, model, screen, shows, sky_of }
-import ../orientation { Up }
 
 test "the pose and the view matrix are those of a camera that looks at the pivot" {
   up = each(Up.all)

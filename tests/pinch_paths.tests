@@ -152,7 +152,7 @@ test "a wall that stays under the fingers is approached by their spread, on any 
   (first, first_spread) = (viewer.camera, fingers.spread())
   viewer.send_over(none, :move(0, fingers.pixels[0]))
   gap = first.distance() * (F64(share) + 1.0) / 257.0
-  wall = first.ray(screen / 2.0).at(gap)
+  wall = first.ray(center).at(gap)
   for (finger, spot) in moves {
     fingers.pixels[finger] = finger_pixel(finger, spot)
     send_among(edit viewer, [wall], :move(finger, fingers.pixels[finger]))

@@ -1,9 +1,7 @@
-import vectors { Vec2, vec2, vec3 }
+import orbit { Event, Projection, Style }
+import vectors { vec2, vec3 }
 
-import ../camera { Projection }
-import ../controls { Event }
 import ../helpers { Viewer, is_near, model, screen }
-import ../orientation { Style }
 
 const thumb = vec2(380.0, 320.0)
 const finger = vec2(460.0, 280.0)

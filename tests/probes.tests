@@ -1,10 +1,9 @@
 // What each event asks the caller about depth.
 
+import orbit { Drag, Event, Probe, Projection }
 import vectors { Vec2, vec2 }
 
-import ../camera { Projection }
-import ../controls { Drag, Event, Probe }
-import ../helpers { Viewer, screen }
+import ../helpers { Viewer, center }
 
 const first = vec2(380.0, 320.0)
 const second = vec2(460.0, 280.0)
@@ -44,7 +43,7 @@ test "after its first move, a pinch only asks while it's beyond its first spread
 
 test "flight asks about the cursor, or the picture's center until there is one" {
   expect asked_by_last([:move(0, first), :key_down(:left), :tick(1s)]) == [first]
-  expect asked_by_last([:key_down(:left), :tick(1s)]) == [screen / 2.0]
+  expect asked_by_last([:key_down(:left), :tick(1s)]) == [center]
 }
 
 // A pointer's use of a pixel. The pixels are 100 apart, and run from outside each edge.
@@ -53,7 +52,7 @@ type GridLine = Int where -1 <= it <= 9
 data Visit { gesture: Gesture, x: GridLine, y: GridLine }
 
 test "flight asks about where a pointer last was, if that's in the picture" (visits: List<Visit>) {
-  var events = List<Event>(), expected: List<Vec2<F64>> = [screen / 2.0]
+  var events = List<Event>(), expected: List<Vec2<F64>> = [center]
   for visit in visits {
     pixel = vec2(F64(visit.x), F64(visit.y)) * 100.0
     match visit.gesture {

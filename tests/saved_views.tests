@@ -1,9 +1,8 @@
 import json
+import orbit { Camera, Projection, Settings, Style, View }
 import vectors { vec2 }
 
-import ../camera { Camera, Projection, Settings, View }
 import ../helpers { drawn_at, model, screen }
-import ../orientation { Style }
 
 fn wandered(style: Style, projection: Projection) -> Camera {
   var camera = Camera.new(screen, model, Settings { up: :z, field_of_view: 31.0 })

@@ -1,12 +1,10 @@
 // Each setting and speed, at values other than its default.
 
+import orbit { Camera, Controls, Projection, Settings, Speeds, Style }
 import vectors { vec2, vec3 }
 import extra/space { Bounds }
 
-import ../camera { Camera, Projection, Settings }
-import ../controls { Controls, Speeds }
 import ../helpers { Viewer, drawn_at, is_near, model, screen }
-import ../orientation { Orientation, Side, Style }
 
 // Views the cube from the front, with the cursor over empty space.
 fn viewer_with(speeds: Speeds) -> Viewer {

@@ -1,8 +1,8 @@
+import orbit { Camera, Projection, Settings }
 import vectors { vec2, vec3 }
 import extra/space { Bounds }
 
-import ../camera { Camera, Projection, Settings }
-import ../helpers { AnyBox, Number, Viewer, cursor, drawn_at, model, screen }
+import ../helpers { AnyBox, Number, Viewer, center, cursor, drawn_at, model, screen }
 
 fn depth_of_model(camera: Camera) -> F64 {
   camera.ray(cursor).intersect_bounds(model) else panic("the cursor is over the model")
@@ -52,23 +52,23 @@ test "a zoom from very far away isn't rounded into the surface" {
   var camera = Camera.new(screen, model)
   camera.look_from(:front)
   camera.frame(Bounds { low: vec3(0.0, 0.0, 1e18), high: vec3(0.0, 0.0, 1e18) })
-  camera.zoom(screen / 2.0, camera.eye().z - model.high.z, F64.infinity())
+  camera.zoom(center, camera.eye().z - model.high.z, F64.infinity())
   expect camera.eye().z > model.high.z
 }
 
 test "a zoom to a surface that's very far away isn't rounded into it" {
   var camera = Camera.new(screen, model)
   camera.look_from(:front)
-  camera.zoom(screen / 2.0, 1e18, F64.infinity())
+  camera.zoom(center, 1e18, F64.infinity())
   expect camera.eye().z > camera.pivot().z
 }
 
 test "a parallel zoom far from the scene stops while its picture is more than rounding" {
   var camera = Viewer.of_cube().camera
   camera.set_projection(:parallel)
-  camera.zoom(screen / 2.0, none, 0.0)
+  camera.zoom(center, none, 0.0)
   camera.pan(vec2(-1e9, 0.0))
-  camera.zoom(screen / 2.0, none, F64.infinity())
+  camera.zoom(center, none, F64.infinity())
   expect camera.distance() >= camera.eye().x * 1e-9 > camera.clearance()
 }
 
