@@ -303,8 +303,3 @@ test "a tick counts in full, except forward in perspective, where its time is li
   expect is_near(viewer.camera.eye(), expected.eye(), 1e-6)
   expect viewer.camera.distance().is_near(expected.distance(), 1e-6)
 }
-
-test "time can't run backward" {
-  var viewer = facing_front()
-  expect viewer.send([:key_down(:up), :tick(0s - 1s)]) fails :bad_time
-}

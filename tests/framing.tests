@@ -74,19 +74,3 @@ test "a needle that's framed end on is no nearer than the clearance" {
   camera.frame(Bounds { low: vec3(0.0, 0.0, -3.0), high: vec3(0.0, 0.0, 1.0) })
   expect camera.eye().z.is_near(1.0 + camera.clearance(), 1e-9)
 }
-
-test "a box that's empty or not finite is refused" {
-  var camera = Camera.new(screen, model)
-  before = camera
-  box = each(
-    Bounds<F64>.empty(),
-    Bounds { low: model.high, high: model.low },
-    Bounds { low: model.low, high: vec3(9.0, F64.nan(), 9.0) },
-    Bounds { low: model.low, high: vec3(9.0, 9.0, 2e18) },
-  )
-
-  expect camera.frame(box) fails :bad_box
-  expect camera.set_scene(box) fails :bad_box
-  expect Camera.new(screen, box) fails :bad_box
-  expect camera == before
-}

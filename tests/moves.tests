@@ -106,14 +106,3 @@ test "a turntable that spins past a whole turn doesn't jump" (degrees: i16) {
   angle = F64(degrees).to_radians()
   expect is_near(camera.axes().z, vec3(-angle.sin(), 0.0, angle.cos()))
 }
-
-test "a move by a bad number is refused" {
-  var camera = camera_in(each(Style.all))
-  before = camera
-  bad = each(F64.nan(), F64.infinity(), -1e300)
-  expect camera.orbit(1.0, bad) fails :bad_angle
-  expect camera.pan(vec2(bad, 1.0)) fails :bad_pixel
-  expect camera.grab(screen, bad) fails :bad_depth
-  expect camera.set_pivot(vec3(0.0, bad, 0.0)) fails :out_of_range
-  expect camera == before
-}

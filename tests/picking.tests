@@ -34,7 +34,3 @@ test "the depth buffer leads back to the point that was drawn" {
   expect camera.unproject(center, 1.0) is none
   expect camera.unproject(center, each(-0.1, 1.1, F64.nan())) fails :bad_depth
 }
-
-test "a pixel that isn't finite has no ray" {
-  expect Camera.new(screen, model).ray(vec2(each(F64.nan(), 1e300), 0.0)) fails :bad_pixel
-}

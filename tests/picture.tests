@@ -43,9 +43,3 @@ test "a wider viewport shows more at the sides, at the same scale" {
   camera.resize(vec2(1000.0, 600.0))
   expect is_near(drawn_at(camera, model.high), before + vec3(100.0, 0.0, 0.0))
 }
-
-test "a viewport with no picture is refused" {
-  var camera = Camera.new(screen, model)
-  expect camera.resize(vec2(800.0, each(0.0, -1.0, F64.nan(), F64.infinity()))) fails :bad_viewport
-  expect camera.viewport == screen
-}

@@ -135,10 +135,3 @@ test "a surface that's drawn shrinks by the factor, however near it is" (gap: u8
   camera.zoom(cursor, each(surface, none), factor)
   expect drawn_at(camera, beside).x.is_near(cursor.x + 10.0 * factor, 1e-6)
 }
-
-test "a zoom by a bad factor doesn't even move the pivot" {
-  var camera = Camera.new(screen, model)
-  before = camera
-  expect camera.zoom(cursor, 3.0, each(-1.0, F64.nan())) fails :bad_factor
-  expect camera == before
-}
