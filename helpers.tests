@@ -4,10 +4,10 @@ import vectors { Vec2, Vec3, vec2, vec3 }
 import extra/space { Bounds, Mat3 }
 import extra/space/shapes { Ray }
 
-import ./camera { Camera, Goal }
+import ./camera { Camera, Goal, Projection, Settings }
 import ./controls { Controls, Event }
 import ./inputs
-import ./orientation { Up }
+import ./orientation { Style, Up }
 
 pub const screen: Vec2<F64> = vec2(800.0, 600.0)
 pub const center: Vec2<F64> = screen / 2.0
@@ -159,4 +159,22 @@ pub fn AnyBox.bounds(self) -> Bounds<F64> {
   corner = vec3(@corner[0].value(), @corner[1].value(), @corner[2].value())
   size = vec3(@size[0].value(), @size[1].value(), @size[2].value())
   Bounds.from_points([corner, corner + size])
+}
+
+// A camera of any scale, setting and direction.
+pub data AnyCamera {
+  scene: AnyBox,
+  settings: Settings,
+  style: Style,
+  turn: (i16, i16),
+  zoom: Number,
+}
+
+pub fn AnyCamera.in_projection(self, projection: Projection) -> Camera {
+  var camera = Camera.new(screen, @scene.bounds(), @settings)
+  camera.set_style(@style)
+  camera.set_projection(projection)
+  camera.zoom(upper_right, none, @zoom.value().abs())
+  camera.orbit(F64(@turn.0), F64(@turn.1))
+  camera
 }

@@ -2,7 +2,7 @@ import orbit { Camera, DepthRange, Projection, Settings, Up }
 import vectors { vec2, vec3 }
 import extra/space { Mat4 }
 
-import ../helpers { corners_of, drawn_at, is_near, model, screen, shows, sky_of }
+import ../helpers { AnyCamera, corners_of, drawn_at, is_near, model, screen, shows, sky_of }
 
 test "the pose and the view matrix are those of a camera that looks at the pivot" {
   up = each(Up.all)
@@ -16,13 +16,12 @@ test "the pose and the view matrix are those of a camera that looks at the pivot
   }
 }
 
-test "each depth range runs from the near plane to the far one" {
-  var camera = Camera.new(screen, model)
-  camera.set_projection(each(Projection.all))
-  (range, start) = each((DepthRange.zero_to_one, 0.0), (DepthRange.minus_one_to_one, -1.0))
-  for (depth, expected) in [(camera.clip().near, start), (camera.clip().far, 1.0)] {
+test "the projection matrix's depth runs from the near plane to the far one" (start: AnyCamera) {
+  camera = start.in_projection(each(Projection.all))
+  (range, nearest) = each((DepthRange.zero_to_one, 0.0), (DepthRange.minus_one_to_one, -1.0))
+  for (depth, expected) in [(camera.clip().near, nearest), (camera.clip().far, 1.0)] {
     device = camera.projection_matrix(range).project(vec3(0.0, 0.0, -depth))
-    expect device is some(at) and at.z.is_near(expected, 1e-12)
+    expect device is some(at) and (at.z - expected).abs() < 1e-14
   }
 }
 

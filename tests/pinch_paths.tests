@@ -3,7 +3,9 @@
 import orbit { Camera, Event, Projection, Settings, Style }
 import vectors { Vec2, Vec3, vec2 }
 
-import ../helpers { Number, Spot, Viewer, center, drawn_at, is_near, model, screen }
+import ../helpers {
+  AnyCamera, Number, Spot, Viewer, center, drawn_at, is_near, model, screen, upper_right,
+}
 
 type Finger = Int where 0 <= it <= 1
 
@@ -160,5 +162,41 @@ test "a wall that stays under the fingers is approached by their spread, on any 
       wanted = max(gap * first_spread / fingers.spread(), viewer.camera.clearance())
       expect depth_of(viewer.camera, wall).is_near(wanted, 1e-9)
     }
+  }
+}
+
+test "a pinch stops short of its point and of a nearer surface, out to the farthest pixels" (
+  start: AnyCamera,
+  share: u8,
+  columns: [Number],
+) {
+  var viewer = Viewer.of(start.in_projection(:perspective)), unpinched = copy viewer.camera
+  (first_eye, pivot, back) = (unpinched.eye(), unpinched.pivot(), unpinched.axes().z)
+  wall = unpinched.ray(upper_right).at(unpinched.distance() * (F64(share) + 1.0) / 256.0)
+  finger = upper_right + vec2(1.0, 0.0)
+  viewer.send_over(none, :press(1, upper_right, :orbit))
+  viewer.send_over(none, :press(2, finger, :orbit))
+  viewer.send_over(none, :move(2, finger))
+  for column in columns {
+    pixel = vec2(min(finger.x + column.value().abs(), 1e9), finger.y)
+    before = viewer.camera.eye()
+    viewer.controls.handle(
+      edit viewer.camera,
+      :move(2, pixel),
+      probe => max((probe.ray.origin - wall).dot(back), 0.0),
+    ) catch :out_of_range {
+      // A pan that far would be refused too.
+      expect unpinched.pan((pixel - finger) / 2.0) fails :out_of_range
+      return
+    }
+
+    camera = viewer.camera
+    expect camera.pivot() == pivot and (camera.eye() - pivot).dot(back) >= 0.99 * camera.clearance()
+
+    // The eye is outside the zoom's limit, or else has only slid, which rounds as any pan does.
+    coordinate = camera.eye().max_abs_component()
+    rounding = 1e-14 * max(coordinate, max(before.length(), first_eye.length()))
+    expect (camera.eye() - wall).dot(back) >= 0.99 * max(camera.clearance(), 1e-9 * coordinate)
+      or (before - camera.eye()).dot(back) <= rounding
   }
 }

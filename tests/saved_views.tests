@@ -2,7 +2,7 @@ import json
 import orbit { Camera, Projection, Settings, Style, View }
 import vectors { vec2 }
 
-import ../helpers { drawn_at, model, screen }
+import ../helpers { AnyCamera, drawn_at, model, screen }
 
 fn wandered(style: Style, projection: Projection) -> Camera {
   var camera = Camera.new(screen, model, Settings { up: :z, field_of_view: 31.0 })
@@ -32,6 +32,13 @@ test "a view that went through JSON gives another camera the same picture" {
   second.recall(json.decode<View>(json.encode(first.save())))
   expect second.save() == first.save()
   expect drawn_at(second, model.high) == drawn_at(first, model.high)
+}
+
+test "any view comes back from JSON with the same picture" (start: AnyCamera) {
+  first = start.in_projection(each(Projection.all))
+  var second = Camera.new(screen, first.scene, start.settings)
+  second.recall(json.decode<View>(json.encode(first.save())))
+  expect second == first
 }
 
 const stored = `{"position":{"x":0,"y":0,"z":9},"orientation":{"turntable":[0,0]},"up":"y","pivot":{"x":0,"y":0,"z":0},"field_of_view":45,"lens":{"parallel":9},"framed":{"low":{"x":0,"y":0,"z":0},"high":{"x":1,"y":1,"z":1}}}`

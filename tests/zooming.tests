@@ -2,7 +2,9 @@ import orbit { Camera, Projection, Settings }
 import vectors { vec2, vec3 }
 import extra/space { Bounds }
 
-import ../helpers { AnyBox, Number, Viewer, center, cursor, drawn_at, model, screen }
+import ../helpers {
+  AnyBox, AnyCamera, Number, Viewer, center, cursor, drawn_at, model, screen, upper_right,
+}
 
 fn depth_of_model(camera: Camera) -> F64 {
   camera.ray(cursor).intersect_bounds(model) else panic("the cursor is over the model")
@@ -78,6 +80,19 @@ test "over empty space, a zoom stops short of the pivot's depth" {
   camera.zoom(vec2(5.0, 5.0), none, 1e12)
   expect camera.distance().is_near(camera.clearance(), 1e-12) and camera.pivot() == model.center()
   expect (drawn_at(camera, point).xy() - vec2(5.0, 5.0)).length() < 1e-6
+}
+
+test "a zoom over empty space keeps the pivot, and stops short of its depth" (
+  start: AnyCamera,
+  factors: [Number],
+) {
+  var camera = start.in_projection(:perspective)
+  pivot = camera.pivot()
+  for factor in factors {
+    camera.zoom(upper_right, none, factor.value().abs())
+    expect camera.pivot() == pivot
+    expect -camera.view_matrix().transform_point(pivot).z >= 0.99 * camera.clearance()
+  }
 }
 
 test "zooming out stops at the farthest distance" {
