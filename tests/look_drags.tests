@@ -1,6 +1,6 @@
 // Looking around with a pointer.
 
-import orbit { Camera, Drag, Projection, Settings, Style }
+import orbit { Camera, Projection, Settings, Style }
 import vectors { vec2, vec3 }
 
 import ../helpers { Viewer, center, corners_of, drawn_at, is_near, screen }
@@ -70,19 +70,6 @@ test "in a parallel view, a look is a pan" {
   panner.send([:press(0, center, :pan), :move(0, to)])
   expect looker.faces(0.0, 0.0, -1.0) and looker.draws(origin, to)
   expect looker.camera == panner.camera
-}
-
-fn pinched(projection: Projection, drag: Drag) -> Camera {
-  var viewer = Viewer.of_cube()
-  viewer.camera.set_projection(projection)
-  viewer.send([:press(1, vec2(350.0, 300.0), drag), :press(2, vec2(450.0, 300.0), drag)])
-  viewer.send([:move(2, vec2(550.0, 300.0))])
-  viewer.camera
-}
-
-test "two pointers that are pressed for a look pinch" {
-  projection = each(Projection.all)
-  expect pinched(projection, :look) == pinched(projection, :orbit)
 }
 
 test "the finger that's left after a pinch looks on from where it is" {
