@@ -1,5 +1,5 @@
 import orbit { Camera, Controls, Projection }
-import vectors { vec2 }
+import vectors { vec2, vec3 }
 
 import ../helpers { Viewer, cursor, drawn_at, is_near, model, screen }
 
@@ -67,6 +67,14 @@ test "a second button takes over the drag" {
   point = viewer.surface_at(cursor)
   viewer.send([:press(0, cursor, :orbit), :press(0, cursor, :pan), :move(0, screen)])
   expect viewer.draws(point, screen)
+}
+
+test "a press over empty space, unless it's for a look, replaces a pivot behind the camera" {
+  var viewer = Viewer.of_cube()
+  viewer.camera.set_pivot(viewer.camera.eye() + vec3(0.0, 0.0, 2.0))
+  empty = vec2(100.0, 100.0)
+  viewer.send([:press(0, empty, each(:orbit, :pan, :zoom))])
+  expect is_near(viewer.camera.pivot(), viewer.camera.ray(empty).at(2.0))
 }
 
 test "a depth buffer that's many events old still stops a zoom" {

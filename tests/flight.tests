@@ -229,6 +229,23 @@ test "a flight's pivot is the last surface that was under the cursor" (
   }
 }
 
+test "a look steers a flight" {
+  var viewer = Viewer.of_cube()
+  viewer.send([:key_down(:forward), :press(0, center, :look), :tick(100ms)])
+  (eye, pivot) = (viewer.camera.eye(), viewer.camera.pivot())
+  viewer.send([:move(0, vec2(700.0, 300.0)), :tick(100ms)])
+  expect viewer.faces(-0.3827, 0.0, -0.9239) and viewer.camera.pivot() == pivot
+  expect is_near((eye - viewer.camera.eye()).normalize_or_zero(), viewer.camera.axes().z)
+}
+
+test "flight slows at a wall while a look is held" {
+  var viewer = Viewer.in_room()
+  viewer.send([:press(0, center, :look), :move(0, vec2(700.0, 300.0)), :key_down(:forward)])
+  for _ in 0..250 { viewer.send([:tick(20ms)]) }
+  expect viewer.has_eye_at(-3.7002, 1.5, -4.933)
+  expect is_near(viewer.camera.pivot(), vec3(-3.699, 1.5, -5.0), 5e-5)
+}
+
 test "holding a look makes no difference to a flight" (projection: Projection, legs: List<Leg>) {
   var holding = Viewer.in_room()
   holding.camera.set_projection(projection)

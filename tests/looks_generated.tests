@@ -1,4 +1,4 @@
-// Tries generated looks against what the ticket says of their turns.
+// Tries generated looks, and sweeps of chosen ones, against a plain model of their turns.
 
 import orbit { Camera, FieldOfView, Settings, Style, Up, View, Viewport }
 import vectors { Vec2, Vec3, vec2 }
@@ -121,7 +121,7 @@ test "a turntable takes the smaller turn, or slips by its rule" (
   check_turntable(start, from.pixel(spacing), to.pixel(spacing))
 }
 
-test "so it does between all the pixels of a grid, near a pole" {
+test "near a pole, a look between any two pixels of a grid follows the model" {
   start = Viewpoint {
     up: :y,
     field_of_view: each(45.0, 120.0),
@@ -139,7 +139,7 @@ test "so it does between all the pixels of a grid, near a pole" {
   }
 }
 
-test "so it does for a pointer that circles a pole closely" {
+test "a pointer that circles a pole closely follows the model" {
   start = Viewpoint { up: :y, field_of_view: 45.0, heading: 0, tilt: each(90, -90) }
   step = each(7.0, -7.0, 45.0, 90.0, -90.0).to_radians()
   var offset = vec2(100.0, 100.0)
