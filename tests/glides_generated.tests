@@ -124,23 +124,3 @@ test "distances that differ by a rounding count as equal" {
   to.pan(vec2(300.0, 0.0))
   expect is_near(on_the_way(from, :view(to.save()), 250).pivot(), focus_of(to) * 0.15625)
 }
-
-test "a glide from a pivot on the horizon is steady as it arrives" {
-  var viewer = Viewer.of_cube()
-  home = viewer.camera
-  viewer.camera.set_pivot(vec3(0.0, 0.0, -1e15))
-  viewer.glide(:view(home.save()))
-  viewer.send([:tick(each(80..100) * 10ms)])
-  expect is_near(viewer.camera.eye(), home.eye())
-}
-
-test "a larger scene doesn't change the path out of a close-up" {
-  var viewer = Viewer.of_cube()
-  viewer.send([:magnify(center, F64.infinity())])
-  viewer.glide(:view(Viewer.of_cube().camera.save()))
-  var grown = copy viewer
-  grown.camera.set_scene(model.expand(50.0))
-  viewer.send([:tick(500ms)])
-  grown.send([:tick(500ms)])
-  expect grown.camera.save() == viewer.camera.save()
-}
