@@ -62,9 +62,12 @@ pub fn Camera.twist(edit self, pixel: Vec2<F64>, clockwise: F64) fails Problem {
     identical(self, Camera { ..old self, glide: @glide })
   }
 
-  sideways = @offset_of(checked_pixel(pixel)) * @distance()
-  orientation = @view.orientation.twisted(checked_angle(clockwise))
-  if @style() is :free { @swing(@view.position + sideways, orientation) }
+  (center, angle) = (checked_pixel(pixel), checked_angle(clockwise))
+  if @style() is :free {
+    sideways = @offset_of(center) * @distance()
+    @swing(@view.position + sideways, @view.orientation.twisted(angle))
+  }
+
   @stop_glide()
 }
 
